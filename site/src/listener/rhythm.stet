@@ -11,27 +11,35 @@ const taps_needed = 2 * longest_cycle + 1
 // A second horse's hoof lands at most this long after the first's.
 pub const longest_echo = 110
 
-pub type Rhythm =
-  | even(gap: Int)
-  // The gap after each beat of the cycle, with the longest last, and the beat of the latest tap.
-  | uneven(gaps: List<Int>, beat: Int)
+// The gap after each beat, with the longest last, and the beat that the latest tap fell on.
+pub data Cycle { gaps: List<Int>, beat: Int }
+pub type Rhythm = even(gap: Int) | uneven(Cycle)
 
 pub fn find_rhythm(taps: [Int]) -> Rhythm? {
   gaps = gaps_since_stop(last_few(taps, taps_needed))
 
   // Cycles come first, since the quick part of a long cycle is even too.
   for beats in 2..=longest_cycle {
-    if find_cycle(gaps, beats) is some(rhythm) { return rhythm }
+    // A run and a rest is plain at its second hearing. Any other figure comes up twice by chance
+    // too often, so it needs a third.
+    if beats > 2 and find_cycle(gaps, beats, 2) is some(cycle) and ends_in_rest(cycle.gaps) {
+      return :uneven(cycle)
+    }
+
+    if beats <= 4 and find_cycle(gaps, beats, 3) is some(cycle) and is_lopsided(cycle.gaps) {
+      return :uneven(cycle)
+    }
   }
 
   find_pulse(gaps)
 }
 
-// Whether one gap, the last, stands out as a rest after a run of quicker beats.
+// Whether one gap, the last, stands out as a rest after an even run of quicker beats.
 pub fn ends_in_rest(gaps: [Int]) -> Bool {
   rest = gaps.last() else return false
   run = gaps[..gaps.size - 1]
-  run.all(gap => gap * 4 <= rest * 3) and run.sum() * 3 <= rest * 2 * run.size
+  usual = mean(run)
+  rest * 10 >= usual * 16 and run.all(gap => (gap - usual).abs() <= usual / 5)
 }
 
 pub fn mean(numbers: [Int]) -> Int { numbers.sum() / numbers.size }
@@ -48,17 +56,16 @@ fn gaps_since_stop(taps: [Int]) -> List<Int> {
   gaps
 }
 
+// Four even gaps will do from a standing start. Amid other taps, that happens by chance too often.
 fn find_pulse(gaps: [Int]) -> Rhythm? {
   if gaps.size < 4 { return none }
-  latest = last_few(gaps, 4)
+  latest = last_few(gaps, 5)
   usual = mean(latest)
   if latest.any(gap => (gap - usual).abs() > max(usual / 5, 35)) { return none }
   :even(usual)
 }
 
-fn find_cycle(gaps: [Int], beats: Int) -> Rhythm? {
-  // A long gap and a short one come up twice by chance too often, so they need a third hearing.
-  repeats = if beats == 2 { 3 } else { 2 }
+fn find_cycle(gaps: [Int], beats: Int, repeats: Int) -> Cycle? {
   if gaps.size < beats * repeats { return none }
   latest = last_few(gaps, beats * repeats)
   var cycle = List.filled_by(beats, beat => {
@@ -73,20 +80,18 @@ fn find_cycle(gaps: [Int], beats: Int) -> Rhythm? {
   // The latest tap starts the cycle as it was heard. Turn it so that its longest gap comes last.
   turn = (try cycle.find_max_by(gap => gap)) + 1
   cycle.rotate_left(turn % beats)
-  if not is_striking(cycle) { return none }
-  :uneven(cycle, (beats - turn) % beats)
+  Cycle { gaps: cycle, beat: (beats - turn) % beats }
 }
 
-// Whether anyone would notice that this cycle isn't even. Nobody counts more than four beats unless
-// a rest marks them off.
-fn is_striking(cycle: [Int]) -> Bool {
-  shortest = cycle.min() else return false
-  longest = cycle[cycle.size - 1]
-  match cycle.size {
-    2 => longest * 10 >= shortest * 14 and shortest > longest_echo
-    3 | 4 => longest * 10 >= shortest * 16
-    else => ends_in_rest(cycle)
+// Whether anyone would notice that this cycle isn't even. An echo is another horse, and not a limp.
+fn is_lopsided(gaps: [Int]) -> Bool {
+  shortest = gaps.min() else return false
+  longest = gaps[gaps.size - 1]
+  if gaps.size == 2 {
+    return longest * 10 >= shortest * 14 and shortest > longest_echo
   }
+
+  longest * 10 >= shortest * 16
 }
 
 // For each tap, whether it's on the heels of another, too soon to be the same animal's next step.

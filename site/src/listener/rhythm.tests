@@ -7,14 +7,17 @@ test "five taps make a pulse, even if they wobble" {
 }
 
 test "a cycle is the same wherever it's joined, and knows the latest tap's beat" {
-  expect find_rhythm(tapped([190, 190, 400], 2)) == some(:uneven([190, 190, 400], 0))
-  expect find_rhythm(tapped([190, 400, 190], 2)) == some(:uneven([190, 190, 400], 1))
-  expect find_rhythm(tapped([400, 190, 190], 2)) == some(:uneven([190, 190, 400], 2))
+  expect find_rhythm(tapped([190, 190, 400], 2))
+    == some(:uneven(Cycle { gaps: [190, 190, 400], beat: 0 }))
+  expect find_rhythm(tapped([190, 400, 190], 2))
+    == some(:uneven(Cycle { gaps: [190, 190, 400], beat: 1 }))
+  expect find_rhythm(tapped([400, 190, 190], 2))
+    == some(:uneven(Cycle { gaps: [190, 190, 400], beat: 2 }))
 }
 
 test "the quick part of a long cycle isn't taken for a pulse" {
   expect find_rhythm(tapped([600, 200, 200, 200, 200], 2))
-    == some(:uneven([200, 200, 200, 200, 600], 4))
+    == some(:uneven(Cycle { gaps: [200, 200, 200, 200, 600], beat: 4 }))
 }
 
 test "one stumble isn't a rhythm" {

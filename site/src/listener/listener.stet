@@ -1,0 +1,67 @@
+// The listener has their eyes shut. Nothing in this folder may use the film (see package.stet), so
+// all that they have to go on is when the taps came.
+import ../track { Track }
+import ./animal { Animal }
+import ./rhythm { find_echoes, find_rhythm }
+import ./species { Species }
+
+// A listener holds on to an animal through a stumble or a change of gait, for up to this many taps.
+const patience = 10
+
+pub data Daydream { horse: Animal, second_horse: Animal? = none }
+
+// What the listener has in mind when the film reaches `time`.
+pub fn imagine_at(track: Track, time: Int) -> Daydream? {
+  imagine(track.taps[..track.count_by(time)])
+}
+
+// Two tracks that have had the same taps so far give the same animal, whatever comes later.
+pub proof fn only_past_taps_matter(a: Track, a_time: Int, b: Track, b_time: Int) {
+  require a.taps[..a.count_by(a_time)] == b.taps[..b.count_by(b_time)]
+  claim imagine_at(a, a_time) == imagine_at(b, b_time)
+}
+
+pub fn imagine(taps: [Int]) -> Daydream? {
+  if taps.is_empty() { return none }
+  echoes = find_echoes(taps)
+  for taps_ago in 0..min(patience, taps.size) {
+    heard = taps.size - taps_ago
+    if sounds_doubled(echoes[..heard]) { return two_horses(taps, echoes) }
+    if find_rhythm(taps[..heard]) is not none { break }
+  }
+
+  Daydream { horse: one_horse(taps) }
+}
+
+// Four doubled steps in a row, give or take a tap, are too many to be slips.
+fn sounds_doubled(echoes: [Bool]) -> Bool {
+  echoes[max(echoes.size - 9, 0)..].count(is_echo => is_echo) >= 4
+}
+
+fn two_horses(taps: [Int], echoes: [Bool]) -> Daydream {
+  var first = List<Int>(), second = List<Int>()
+  for i, tap in taps {
+    if echoes[i] { second.push(tap) } else { first.push(tap) }
+  }
+
+  Daydream { horse: one_horse(first), second_horse: one_horse(second) }
+}
+
+fn one_horse(taps: [Int]) -> Animal {
+  for taps_ago in 0..min(patience, taps.size) {
+    if find_rhythm(taps[..taps.size - taps_ago]) is some(rhythm) {
+      return Animal(rhythm, taps, taps_ago)
+    }
+  }
+
+  if taps.size <= patience { Animal.guess(taps) } else { Animal.drunk(taps) }
+}
+
+pub fn Daydream.species(self) -> Species {
+  if @second_horse is none { @horse.build.species } else { :pair }
+}
+
+pub fn Daydream.caption(self) -> Text {
+  if @species() == :spare_legs { return "A horse with {@horse.build.legs.size} legs" }
+  @species().label
+}
