@@ -1,7 +1,7 @@
 // How the film's horse moves its feet. Times are in milliseconds throughout the project.
 
-// The near side is the one that faces the camera.
-pub type Hoof = near_hind | near_fore | far_hind | far_fore
+// These are in the order of a pose's feet. The near side is the one that faces the camera.
+pub type Hoof = near_hind | far_hind | near_fore | far_fore
 
 // Hooves that land together make one sound, so they share a beat.
 pub data Beat { offset: Int, hooves: List<Hoof> }
