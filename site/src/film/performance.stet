@@ -24,8 +24,9 @@ pub fn pose_at(reel: Reel, time: Int) -> Pose {
 
 fn foot_at(reel: Reel, hoof: Hoof, time: Int) -> Foot {
   landed = reel.footfalls.partition_point(footfall => footfall.at <= time)
-  last = reel.footfalls[..landed].last_where(footfall => footfall.hooves.has(hoof))
-  upcoming = reel.footfalls[landed..].first_where(footfall => footfall.hooves.has(hoof))
+  last: read Footfall? = reel.footfalls[..landed].last_where(footfall => footfall.hooves.has(hoof))
+  upcoming: read Footfall? =
+    reel.footfalls[landed..].first_where(footfall => footfall.hooves.has(hoof))
   here = reel.distance(time)
   planted = (last.map(footfall => hoofprint(reel, footfall)) else 0.0) - here
   standing = Foot { reach: planted, impact: last.map(it => impact_after(time - it.at)) else 0.0 }

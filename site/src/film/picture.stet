@@ -1,5 +1,8 @@
 // Draws one frame of the film.
 import ../horse/horse { Horse }
+import ./camera
+import ./covers { Scenery }
+import ./landscape { Landscape }
 import ./performance { pose_at }
 import ./reel { Reel }
 
@@ -9,11 +12,22 @@ const hat = """
   """
 
 pub view Picture(reel: Reel, time: Int) {
-  <svg viewBox="0 0 840 525" role="img" aria-label="The film">
-    <rect width="840" height="525" fill="#e8d5ac"/>
-    <g class="star" transform="translate(420 445)">
+  live pan = camera.pan(reel, time)
+  live action_shown = reel.passage_at(time)?.label() else "Halt"
+
+  <svg
+    viewBox="0 0 {camera.width} {camera.height}"
+    role="img"
+    aria-label="The film: {@action_shown}"
+  >
+    <Landscape pan={@pan}/>
+    <g class="star" transform="translate({camera.horse_x(reel, time).to_fixed(1)} 452)">
       <Horse pose={pose_at(reel, time)}><Rider/></Horse>
     </g>
+    for passage in reel.passages key passage.start {
+      cover = passage.cover else continue
+      <Scenery cover={cover} span={camera.cover_span(reel, passage)} pan={@pan}/>
+    }
   </svg>
 }
 

@@ -13,20 +13,20 @@ pub fn Scene.number(self) -> Int { Int(self) + 1 }
 pub fn Scene.reel(self) -> Reel {
   match self {
     :stranger => Reel([
-      Direction { gait: :walk, strides: 4 },
-      Direction { gait: :walk, strides: 1, cover: :rock },
-      Direction { gait: :walk, strides: 2 },
-      Direction { gait: :trot, strides: 7 },
+      Direction { gait: :walk, strides: 5 },
+      Direction { gait: :trot, strides: 8 },
       Direction { gait: :trot, strides: 4, cover: :barn },
-      Direction { gait: :trot, strides: 4 },
+      Direction { gait: :trot, strides: 5 },
       Direction { gait: :canter, strides: 7 },
+      Direction { gait: :canter, strides: 1, cover: :rock },
+      Direction { gait: :canter, strides: 4 },
     ])
     :gulch => Reel([
       Direction { gait: :trot, strides: 8 },
       Direction { gait: :halt, strides: 2 },
       Direction { gait: :walk, strides: 3 },
       Direction { gait: :walk, strides: 3, cover: :saloon },
-      Direction { gait: :walk, strides: 2 },
+      Direction { gait: :walk, strides: 3 },
       Direction { gait: :halt, strides: 2 },
       Direction { gait: :canter, strides: 6 },
       Direction { gait: :canter, strides: 2, cover: :barn },
