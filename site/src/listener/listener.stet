@@ -34,9 +34,7 @@ pub fn imagine(taps: [Int]) -> Daydream? {
 }
 
 // Four doubled steps in a row, give or take a tap, are too many to be slips.
-fn sounds_doubled(echoes: [Bool]) -> Bool {
-  echoes[max(echoes.size - 9, 0)..].count(is_echo => is_echo) >= 4
-}
+fn sounds_doubled(echoes: [Bool]) -> Bool { echoes.last_items(9).count(is_echo => is_echo) >= 4 }
 
 fn two_horses(taps: [Int], echoes: [Bool]) -> Daydream {
   var first = List<Int>(), second = List<Int>()

@@ -16,7 +16,7 @@ pub data Cycle { gaps: List<Int>, beat: Int }
 pub type Rhythm = even(gap: Int) | uneven(Cycle)
 
 pub fn find_rhythm(taps: [Int]) -> Rhythm? {
-  gaps = gaps_since_stop(last_few(taps, taps_needed))
+  gaps = gaps_since_stop(taps.last_items(taps_needed))
 
   // Cycles come first, since the quick part of a long cycle is even too.
   for beats in 2..=longest_cycle {
@@ -44,8 +44,6 @@ pub fn ends_in_rest(gaps: [Int]) -> Bool {
 
 pub fn mean(numbers: [Int]) -> Int { numbers.sum() / numbers.size }
 
-fn last_few(numbers: [Int], count: Int) -> [Int] { numbers[max(numbers.size - count, 0)..] }
-
 fn gaps_since_stop(taps: [Int]) -> List<Int> {
   var gaps = List<Int>()
   for i in 1..taps.size {
@@ -59,7 +57,7 @@ fn gaps_since_stop(taps: [Int]) -> List<Int> {
 // Four even gaps will do from a standing start. Amid other taps, that happens by chance too often.
 fn find_pulse(gaps: [Int]) -> Rhythm? {
   if gaps.size < 4 { return none }
-  latest = last_few(gaps, 5)
+  latest = gaps.last_items(5)
   usual = mean(latest)
   if latest.any(gap => (gap - usual).abs() > max(usual / 5, 35)) { return none }
   :even(usual)
@@ -67,7 +65,7 @@ fn find_pulse(gaps: [Int]) -> Rhythm? {
 
 fn find_cycle(gaps: [Int], beats: Int, repeats: Int) -> Cycle? {
   if gaps.size < beats * repeats { return none }
-  latest = last_few(gaps, beats * repeats)
+  latest = gaps.last_items(beats * repeats)
   var cycle = List.filled_by(beats, beat => {
     mean(List.filled_by(repeats, repeat => latest[repeat * beats + beat]))
   })

@@ -1,0 +1,31 @@
+.shells {
+  display: flex;
+  align-items: center;
+  justify-content: center;
+  gap: 1rem;
+  width: 100%;
+  height: auto;
+  padding: 0.6rem 1rem;
+  border: 1px solid var(--border);
+  border-radius: 14px;
+  background: radial-gradient(ellipse at 50% 100%, #4a3320, #221812 75%);
+  cursor: pointer;
+  touch-action: none;
+  user-select: none;
+  -webkit-user-select: none;
+  -webkit-tap-highlight-color: transparent;
+}
+svg { flex: 0 1 19rem; width: 19rem; min-width: 0; height: auto; overflow: visible }
+.key { font-size: 1.5rem }
+.slab { fill: #8a7a68 }
+.husk { fill: #7d4a24 }
+.flesh { fill: #fbf4e4 }
+.hollow { fill: #b9a98e }
+.fiber, .eyes, .knock { fill: none; stroke-linecap: round }
+.fiber { stroke: #a56c3a; stroke-width: 2 }
+.eyes { stroke: #33190a; stroke-width: 8 }
+.knock { stroke: var(--brass); stroke-width: 3 }
+
+@media (hover: none) {
+  .key { display: none }
+}
