@@ -1,20 +1,17 @@
-import ./film/gait { Gait }
-import ./film/picture { Picture }
-import ./page/shells { Shells, clop_by_key }
-import ./page/studio
+import ./page/desk { Desk }
+import ./page/screens { Screens }
+import ./page/shells { clop_by_key }
 import ./sound/speaker { Speaker, WebSpeaker }
 
 with Speaker = WebSpeaker {}
 
 view Page() {
   <main class="dark" on.keydown={if event.key is "f" | "F" | "j" | "J" { clop_by_key(event) }}>
-    <h1>"Coconuts for a Horse"</h1>
-    <Picture reel={studio.reel} time={studio.time}/>
-    for gait in [Gait.walk, Gait.trot, Gait.canter] {
-      <button aria-pressed={studio.practice_gait == gait} on.click={studio.practice(gait)}>
-        {gait.label}
-      </button>
-    }
-    <Shells/>
+    <header class="masthead">
+      <h1>"Coconuts " <i>"for a"</i> " Horse"</h1>
+      <p>"The film is silent, and the listener's eyes are shut. You're the hooves."</p>
+    </header>
+    <Screens/>
+    <Desk/>
   </main>
 }

@@ -1,5 +1,5 @@
 import test_tabs { css, open_tab, wait }
-import ./helpers { SilentSpeaker }
+import ./helpers { SilentSpeaker, play, text_of }
 
 with test_tabs, Speaker = SilentSpeaker {}
 
@@ -35,4 +35,35 @@ test "two fingers that are down together make two clops" {
   tab.finger_down("Clop", 20.0, 20.0, finger: 1)
   tab.finger_down("Clop", 60.0, 20.0, finger: 2)
   expect Speaker.clop.calls.size == 2
+}
+
+test "the listener imagines what's tapped, whatever the film shows" {
+  tab = open_tab("/")
+  tab.set_frame_rate(10)
+  tab.click(each("Walk", "Trot", "Canter"))
+  expect text_of(tab, "#imagined") == "Nothing yet" and tab.count(css(".creature")) == 0
+
+  play(tab, [500, 300], 4)
+  expect text_of(tab, "#imagined") == "A limping horse"
+  expect tab.count(css(".creature .leg")) == 4 and tab.count(css(".bandage")) == 1
+
+  play(tab, [150], 7)
+  expect text_of(tab, "#imagined") == "A horse with 8 legs"
+  expect tab.count(css(".creature .leg")) == 8 and tab.count(css(".bandage")) == 0
+
+  play(tab, [390, 60], 5)
+  expect text_of(tab, "#imagined") == "Two horses" and tab.count(css(".creature .horse")) == 2
+
+  wait(2s)
+  expect text_of(tab, "#imagined") == "Two horses, standing still"
+}
+
+test "the listener carries on when the rehearsal's film loops" {
+  tab = open_tab("/")
+  tab.set_frame_rate(4)
+  wait(119s)
+  play(tab, [300], 9)
+  expect text_of(tab, "#on-film") == "Halt" and text_of(tab, "#imagined") == "A trotting horse"
+  play(tab, [300], 7)
+  expect text_of(tab, "#on-film") == "Walk" and text_of(tab, "#imagined") == "A trotting horse"
 }

@@ -15,3 +15,8 @@ pub table Species | label: Str                      | recipe: Str {
   drunk           | "A horse fresh from the saloon" | "No rhythm at all."
   pair            | "Two horses"                    | "Both shells almost at once, every time."
 }
+
+// Whether it could pass for one healthy horse.
+pub fn Species.is_ordinary(self) -> Bool {
+  self is :unsure | :walker | :trotter | :canterer | :galloper
+}

@@ -4,7 +4,7 @@ import ./studio
 
 pub view Shells() {
   live heard = studio.taps_heard
-  live since_tap = studio.track.taps.get(@heard - 1).map(tap => studio.time - tap) else 1000
+  live since_tap = studio.latest_tap.map(tap => studio.time - tap) else 1000
   live press = (1.0 - F64(@since_tap) / 180.0).clamp(0.0, 1.0)
 
   <button

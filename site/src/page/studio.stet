@@ -1,6 +1,7 @@
 // What's going on in the studio, and the clock that the film runs by.
 import ../film/gait { Gait }
 import ../film/scenes { practice_reel }
+import ../listener/listener { imagine_at }
 import ../sound/speaker { Speaker }
 import ../track { Track }
 
@@ -17,6 +18,10 @@ pub live reel = practice_reel(@practice_gait)
 
 // How many of the track's taps have sounded.
 pub live taps_heard = @track.count_by(@time)
+pub live latest_tap: Int? = @track.taps.get(@taps_heard - 1)
+
+// This follows the latest tap and not the time, so that it isn't worked out again for each frame.
+pub live dream = if @latest_tap is some(tap) { imagine_at(@track, tap) } else { none }
 
 fn film_time(stamp: F64) -> Int { (stamp - @zero).round().to_int_clamped() }
 

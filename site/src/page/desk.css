@@ -1,0 +1,18 @@
+.desk {
+  display: grid;
+  grid-template: "before shells after" minmax(9.5rem, auto) / 1fr 1.5fr 1fr;
+  gap: 1rem 1.5rem;
+}
+.desk > :global(.shells) { grid-area: shells }
+.before { grid-area: before }
+.after { grid-area: after }
+section { display: flex; flex-direction: column; align-items: flex-start; gap: 0.45rem; min-width: 0 }
+h2 { color: var(--brass); font-size: 1.05rem }
+p { color: var(--muted-foreground) }
+
+@media (max-width: 860px) {
+  .desk { grid-template: "shells shells" "before after" / 1fr 1fr }
+}
+@media (max-width: 640px) {
+  .desk { grid-template: "shells" "after" "before" / 1fr }
+}

@@ -1,0 +1,51 @@
+.screens { display: grid; grid-template-columns: 1fr 1fr; gap: 0.5rem 1rem }
+figure { margin: 0; min-width: 0 }
+
+.screen {
+  position: relative;
+  overflow: hidden;
+  aspect-ratio: 840 / 525;
+  border-radius: 14px;
+  container-type: inline-size;
+  user-select: none;
+}
+.screen :global(svg) { display: block; width: 100%; height: 100% }
+
+/* An old print is dark at the corners, and has a scratch or two that wander. */
+.film::after, .film::before { content: ""; position: absolute; inset: 0; pointer-events: none; z-index: 1 }
+.film::after { background: radial-gradient(ellipse, transparent 55%, #1c0f0499 100%) }
+.film::before {
+  background:
+    linear-gradient(#fff3, #fff1) 23% 0 / 1px 100% no-repeat,
+    linear-gradient(#0001, #0003) 71% 0 / 1px 100% no-repeat;
+  animation: scratches 3.1s steps(1) infinite;
+}
+@keyframes scratches {
+  15% { translate: 1% 0 }
+  22% { translate: 41% 0 }
+  40% { translate: 40% 0 }
+  47% { translate: -80% 0 }
+  70% { translate: -13% 0 }
+  84% { translate: -12% 0 }
+}
+@media (prefers-reduced-motion: reduce) {
+  .film::before { animation: none }
+}
+
+figcaption {
+  display: flex;
+  align-items: baseline;
+  justify-content: center;
+  gap: 0.6rem;
+  margin: 0.35rem 0 0;
+  white-space: nowrap;
+}
+figcaption small { color: var(--muted-foreground); font-size: 0.72rem; letter-spacing: 0.1em; text-transform: uppercase }
+figcaption b { overflow: hidden; color: var(--foreground); font: 700 1.15rem/1.4 var(--font-heading); text-overflow: ellipsis }
+
+@media (max-width: 640px) and (orientation: portrait) {
+  .screens { grid-template-columns: min(100%, 42svh); justify-content: center; gap: 0.3rem }
+  figcaption { margin-top: 0.1rem }
+  figcaption small { font-size: 0.62rem; letter-spacing: 0.04em }
+  figcaption b { font-size: 0.95rem }
+}
