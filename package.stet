@@ -4,6 +4,6 @@ stet 56 sha384:658c0ceddce032c2ec93ad0d6c2df790ca35b82e3f3ce2910de0543e517042ed5
 limits site
   may connect to self
   // The listener can't see the film, or ask any module that can.
-  only site/src/app, site/src/page/, site/src/film/ may use site/src/page/, site/src/film/
+  only site/src/app, site/src/page/, site/src/film/, site/src/review/ may use site/src/page/, site/src/film/, site/src/review/
 
 ui site/

@@ -4,6 +4,8 @@
 
 :root {
   --brass: #e0b25a;
+  --good: #8fd08a;
+  --bad: #f2836f;
   --font-heading: Rockwell, "Roboto Slab", Georgia, "Liberation Serif", serif;
 }
 

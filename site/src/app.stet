@@ -1,6 +1,7 @@
 import ./page/desk { Desk }
 import ./page/screens { Screens }
 import ./page/shells { clop_by_key }
+import ./page/strip { Strip }
 import ./sound/speaker { Speaker, WebSpeaker }
 
 with Speaker = WebSpeaker {}
@@ -12,6 +13,7 @@ view Page() {
       <p>"The film is silent, and the listener's eyes are shut. You're the hooves."</p>
     </header>
     <Screens/>
+    <Strip/>
     <Desk/>
   </main>
 }

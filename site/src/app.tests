@@ -67,3 +67,12 @@ test "the listener carries on when the rehearsal's film loops" {
   play(tab, [300], 7)
   expect text_of(tab, "#on-film") == "Walk" and text_of(tab, "#imagined") == "A trotting horse"
 }
+
+test "the strip marks a hit, a miss and a second tap at the same footfall" {
+  tab = open_tab("/")
+
+  // The walk's footfalls are at 1200, 1650 and 2100.
+  play(tab, [1200, 60, 840], 1)
+  wait(200ms)
+  expect [".hit", ".missed", ".tap", ".stray"].map(mark => tab.count(css(mark))) == [2, 1, 2, 1]
+}

@@ -2,6 +2,7 @@
 import ../film/gait { Gait }
 import ../film/scenes { practice_reel }
 import ../listener/listener { imagine_at }
+import ../review/sync { compare }
 import ../sound/speaker { Speaker }
 import ../track { Track }
 
@@ -15,6 +16,7 @@ pub var time = 0
 var zero = 0.0
 
 pub live reel = practice_reel(@practice_gait)
+pub live sync = compare(@track.taps, @reel.footfall_times())
 
 // How many of the track's taps have sounded.
 pub live taps_heard = @track.count_by(@time)

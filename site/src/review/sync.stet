@@ -1,0 +1,41 @@
+// How a track lines up with the footfalls, seen from each side.
+import ./matching { match_taps }
+
+// `offsets` has how late each footfall's tap was, or none if it was missed. `is_stray` says of each
+// tap whether it was left without a footfall.
+pub data Sync { offsets: List<Int?>, is_stray: List<Bool> }
+
+pub fn compare(taps: [Int], footfalls: [Int]) -> Sync {
+  claim result.offsets.size == footfalls.size and result.is_stray.size == taps.size
+
+  // Nothing is counted twice: there are as many footfalls with a tap as taps with a footfall.
+  claim result.offsets.count(offset => offset is not none)
+    == result.is_stray.count(is_stray => not is_stray)
+
+  // A footfall is only credited with a tap that was really made, and was close to it.
+  claim every i in 0..footfalls.size {
+    if result.offsets[i] is some(offset) {
+      -120 <= offset <= 120 and taps.has(footfalls[i] + offset)
+    }
+  }
+
+  var offsets = List<Int?>.filled(footfalls.size, none), is_stray = List.filled(taps.size, true)
+  pairs = match_taps(taps, footfalls)
+  for done, pair in pairs {
+    invariant offsets.size == footfalls.size and is_stray.size == taps.size
+    invariant offsets.count(offset => offset is not none) == done
+    invariant is_stray.count(stray => not stray) == done
+    invariant every later in done..pairs.size {
+      offsets[pairs[later].footfall] is none and is_stray[pairs[later].tap]
+    }
+
+    invariant every i in 0..footfalls.size {
+      if offsets[i] is some(offset) { -120 <= offset <= 120 and taps.has(footfalls[i] + offset) }
+    }
+
+    offsets[pair.footfall] = taps[pair.tap] - footfalls[pair.footfall]
+    is_stray[pair.tap] = false
+  }
+
+  Sync { offsets, is_stray }
+}
