@@ -1,4 +1,5 @@
-import test_tabs { BrowserTab, css, wait }
+import test_tabs { BrowserTab, becomes_true, css, open_tab, wait }
+import ./track { Cue }
 import ./sound/speaker { Speaker }
 
 // Tests read what was played from the port's calls.
@@ -6,6 +7,9 @@ pub data SilentSpeaker {}
 
 pub SilentSpeaker is Speaker {
   fn clop(self, _tap: Int) {}
+  fn wake(self) -> Speaker.wake { :awake }
+  fn play(self, _cues: List<Cue>) {}
+  fn hush(self) {}
 }
 
 pub fn text_of(tab: BrowserTab, selector: Str) -> Text { tab.texts(css(selector)).join("|") }
@@ -18,4 +22,25 @@ pub fn play(tab: BrowserTab, gaps: [Int], times: Int) {
       tab.press("f")
     }
   }
+}
+
+// A page with few frames, so that a whole scene is quick to run.
+pub fn open_page(address: Str = "/") -> BrowserTab {
+  tab = open_tab(address)
+  tab.set_frame_rate(4)
+  tab
+}
+
+// Records the first scene with taps at these times, and waits until its screening has just begun.
+pub fn record_take(tab: BrowserTab, taps: [Int]) {
+  tab.click("Record The Stranger")
+  var now = -3000
+  for tap in taps {
+    wait(Duration.from_ms(tap - now))
+    tab.press("f")
+    now = tap
+  }
+
+  wait(Duration.from_ms(31_760 - now))
+  expect becomes_true(1s, () => tab.is_visible("Pause"))
 }

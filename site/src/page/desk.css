@@ -9,6 +9,10 @@
 section { display: flex; flex-direction: column; align-items: flex-start; gap: 0.45rem; min-width: 0 }
 h2 { color: var(--brass); font-size: 1.05rem }
 p { color: var(--muted-foreground) }
+progress { width: 100% }
+.scene { justify-content: flex-start; width: 100% }
+.on-air { color: var(--bad) }
+.on-air::before { content: "● " / "" }
 
 @media (max-width: 860px) {
   .desk { grid-template: "shells shells" "before after" / 1fr 1fr }

@@ -1,5 +1,9 @@
 // The shells, and the controls on either side of them.
+import icons { Icon }
 import ../film/gait { Gait }
+import ../film/scenes { Scene }
+import ./commands { CommandButton }
+import ./projector
 import ./shells { Shells }
 import ./studio
 
@@ -13,16 +17,63 @@ table advice(gait: Gait) -> Str {
 pub view Desk() {
   <div class="desk">
     <Shells/>
-    <section class="before">
-      <h2>"Rehearse"</h2>
-      <div class="segmented" role="group" aria-label="Gait to rehearse">
-        for gait in [Gait.walk, Gait.trot, Gait.canter] {
-          <button aria-pressed={studio.practice_gait == gait} on.click={studio.practice(gait)}>
-            {gait.label}
-          </button>
-        }
-      </div>
-      <p>{advice(studio.practice_gait)}</p>
-    </section>
+    if studio.phase == :rehearsing {
+      <Rehearsal/>
+      <SceneList/>
+    } else {
+      <Recording/>
+    }
   </div>
+}
+
+view Rehearsal() {
+  <section class="before">
+    <h2>"First, rehearse"</h2>
+    <div class="segmented" role="group" aria-label="Gait to rehearse">
+      for gait in [Gait.walk, Gait.trot, Gait.canter] {
+        <button aria-pressed={studio.practice_gait == gait} on.click={studio.practice(gait)}>
+          {gait.label}
+        </button>
+      }
+    </div>
+    <p>{advice(studio.practice_gait)}</p>
+  </section>
+}
+
+view SceneList() {
+  <section class="after">
+    <h2>"Then record a scene"</h2>
+    for scene in Scene.all {
+      <button
+        class="scene"
+        class.primary={scene == :stranger}
+        aria-label="Record {scene.title}"
+        on.click={studio.record(scene)}
+      >
+        <Icon name={icons.clapperboard}/>
+        <span>{scene.title}</span>
+      </button>
+    }
+  </section>
+}
+
+view Recording() {
+  <section class="before">
+    <h2 class="on-air" role="status">
+      if projector.time < 0 { "Stand by" } else { "Recording" }
+    </h2>
+    <p>"One clop for each footfall. When the horse goes out of sight, its hooves carry on."</p>
+  </section>
+  <section class="after">
+    <h2>"Scene {studio.scene.number()}: {studio.scene.title}"</h2>
+    <progress
+      aria-label="The scene so far"
+      max={studio.reel.length}
+      value={max(projector.time, 0)}
+    ></progress>
+    <div class="row">
+      <CommandButton command={:retake}/>
+      <CommandButton command={:cut}/>
+    </div>
+  </section>
 }

@@ -1,22 +1,30 @@
 // The film and the daydream, side by side.
 import ../film/picture { Picture }
 import ../listener/bubble { Bubble, caption }
+import ./cards { Cards }
+import ./projector
 import ./studio
 
 pub view Screens() {
   <div class="screens">
     <figure>
-      <div class="screen film"><Picture reel={studio.reel} time={studio.time}/></div>
+      <div
+        class="screen film"
+        data-scene={if studio.phase == :rehearsing { none } else { some(studio.scene.name) }}
+      >
+        <Picture reel={studio.reel} time={projector.time}/>
+        <Cards/>
+      </div>
       <figcaption>
         <small>"On film"</small>
-        <b id="on-film">{studio.reel.passage_at(studio.time)?.label() else "Halt"}</b>
+        <b id="on-film">{studio.reel.passage_at(projector.time)?.label() else "Halt"}</b>
       </figcaption>
     </figure>
     <figure>
-      <div class="screen"><Bubble dream={studio.dream} time={studio.time}/></div>
+      <div class="screen"><Bubble dream={studio.dream} time={projector.time}/></div>
       <figcaption>
         <small>"The listener imagines"</small>
-        <b id="imagined">{caption(studio.dream, studio.time)}</b>
+        <b id="imagined">{caption(studio.dream, projector.time)}</b>
       </figcaption>
     </figure>
   </div>

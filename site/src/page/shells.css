@@ -1,8 +1,9 @@
 .shells {
   display: flex;
+  flex-direction: column;
   align-items: center;
   justify-content: center;
-  gap: 1rem;
+  gap: 0.4rem;
   width: 100%;
   height: auto;
   padding: 0.6rem 1rem;
@@ -15,8 +16,10 @@
   -webkit-user-select: none;
   -webkit-tap-highlight-color: transparent;
 }
-svg { flex: 0 1 19rem; width: 19rem; min-width: 0; height: auto; overflow: visible }
-.key { font-size: 1.5rem }
+svg { width: min(100%, 17rem); height: auto; overflow: visible }
+.hint { font-size: 1rem }
+.hint :global(kbd) { color: var(--brass); font-size: 1rem; font-weight: 700 }
+.touch { display: none }
 .slab { fill: #8a7a68 }
 .husk { fill: #7d4a24 }
 .flesh { fill: #fbf4e4 }
@@ -27,5 +30,6 @@ svg { flex: 0 1 19rem; width: 19rem; min-width: 0; height: auto; overflow: visib
 .knock { stroke: var(--brass); stroke-width: 3 }
 
 @media (hover: none) {
-  .key { display: none }
+  .keys { display: none }
+  .touch { display: inline }
 }

@@ -1,10 +1,11 @@
 // The two coconut shells. They're one big button, so that any finger anywhere on it makes a clop.
 import widgets/shortcuts { KeyCaps }
+import ./projector
 import ./studio
 
 pub view Shells() {
   live heard = studio.taps_heard
-  live since_tap = studio.latest_tap.map(tap => studio.time - tap) else 1000
+  live since_tap = studio.latest_tap.map(tap => projector.time - tap) else 1000
   live press = (1.0 - F64(@since_tap) / 180.0).clamp(0.0, 1.0)
 
   <button
@@ -15,13 +16,17 @@ pub view Shells() {
     on.pointerdown={if event.button == 0 { studio.clop(event.time_stamp) }}
     on.keydown={if event.key is " " | "Enter" { clop_by_key(event) }}
   >
-    <span class="key"><KeyCaps keys="f"/></span>
     <svg viewBox="0 0 300 104" aria-hidden="true">
       <rect class="slab" x="4" y="86" width="292" height="16" rx="5"/>
       <Shell x={80} press={if @heard % 2 == 1 { @press } else { 0.0 }}/>
       <Shell x={220} press={if @heard % 2 == 0 { @press } else { 0.0 }}/>
     </svg>
-    <span class="key"><KeyCaps keys="j"/></span>
+    <span class="hint">
+      <span class="keys">
+        "Press " <KeyCaps keys="f"/> " and " <KeyCaps keys="j"/> ", or click here"
+      </span>
+      <span class="touch">"Drum here with two fingers"</span>
+    </span>
   </button>
 }
 

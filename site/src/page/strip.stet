@@ -2,6 +2,7 @@
 // taps appear under them. A footfall that the scenery hides is hidden here too.
 import ../film/reel { Footfall, Passage }
 import ../review/matching { tolerance }
+import ./projector
 import ./studio
 
 // The strip shows this long before and after the line. A narrow window crops it.
@@ -19,8 +20,8 @@ fn in_sight(times: [Int], now: Int) -> (Int, Int) {
 
 pub view Strip() {
   live footfall_times = studio.reel.footfall_times()
-  live footfalls = in_sight(@footfall_times, studio.time)
-  live taps = in_sight(studio.track.taps, studio.time)
+  live footfalls = in_sight(@footfall_times, projector.time)
+  live taps = in_sight(studio.track.taps, projector.time)
 
   <svg
     class="strip"
@@ -31,10 +32,10 @@ pub view Strip() {
   >
     <path
       class="sprockets"
-      stroke-dashoffset={x(studio.time) % 20.0}
+      stroke-dashoffset={x(projector.time) % 20.0}
       d="M -800 6 H 800 M -800 70 H 800"
     />
-    <g transform="translate({-x(studio.time)} 0)">
+    <g transform="translate({-x(projector.time)} 0)">
       for passage in studio.reel.passages key passage.start { <Heading passage={passage}/> }
       for i in @footfalls.0..@footfalls.1 {
         footfall = studio.reel.footfalls[i]
@@ -54,7 +55,7 @@ pub view Strip() {
 // While the horse is out of sight, the strip gives away nothing about its hooves.
 fn is_secret(time: Int) -> Bool {
   passage = studio.reel.passage_at(time) else return false
-  passage.cover is not none and studio.time < passage.end
+  passage.cover is not none and studio.phase == :recording and projector.time < passage.end
 }
 
 view Heading(passage: Passage) {
@@ -69,12 +70,16 @@ view Heading(passage: Passage) {
     />
   }
   <text x={x(passage.start) - 8.0} y="23">
-    if passage.cover is none { {passage.gait.label} } else { "Out of sight. Keep going!" }
+    if is_secret(passage.start) {
+      "Keep going!"
+    } else {
+      {passage.cover?.label else passage.gait.label}
+    }
   </text>
 }
 
 view Horseshoe(footfall: Footfall, offset: Int?) {
-  live is_missed = offset is none and studio.time > footfall.at + tolerance
+  live is_missed = offset is none and projector.time > footfall.at + tolerance
 
   <g transform="translate({x(footfall.at)} 37)">
     if offset is some(late) { <path class="link" d="M 0 4 L {x(late)} 20"/> }

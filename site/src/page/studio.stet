@@ -1,57 +1,118 @@
-// What's going on in the studio, and the clock that the film runs by.
+// What's going on in the studio: a rehearsal, the recording of a take, or a screening of one.
+import widgets/toasts
 import ../film/gait { Gait }
-import ../film/scenes { practice_reel }
+import ../film/scenes { Scene, practice_reel }
 import ../listener/listener { imagine_at }
 import ../review/sync { compare }
 import ../sound/speaker { Speaker }
 import ../track { Track }
+import ./projector
 
+// A take begins with a title card, which counts down for this long.
+const countdown = 3000
+
+pub type Phase = rehearsing | recording | screening
+
+pub var phase = Phase.rehearsing
 pub var practice_gait = Gait.walk
+pub var scene = Scene.stranger
 pub var track = Track()
 
-// Where the film is, in milliseconds.
-pub var time = 0
-
-// When the film was at 0, on the clock that stamps frames and events.
-var zero = 0.0
-
-pub live reel = practice_reel(@practice_gait)
+pub live reel = if @phase == :rehearsing { practice_reel(@practice_gait) } else { @scene.reel() }
 pub live sync = compare(@track.taps, @reel.footfall_times())
 
 // How many of the track's taps have sounded.
-pub live taps_heard = @track.count_by(@time)
+pub live taps_heard = @track.count_by(projector.time)
 pub live latest_tap: Int? = @track.taps.get(@taps_heard - 1)
 
 // This follows the latest tap and not the time, so that it isn't worked out again for each frame.
 pub live dream = if @latest_tap is some(tap) { imagine_at(@track, tap) } else { none }
 
-fn film_time(stamp: F64) -> Int { (stamp - @zero).round().to_int_clamped() }
-
-// Events and frames can be stamped slightly out of order, and the film mustn't run backward.
-fn advance_to(stamp: F64) { @time = max(@time, film_time(stamp)) }
-
 // A tap is timed by its event's stamp, so neither the frame rate nor a busy page can move it.
 pub fn clop(stamp: F64) {
+  if @phase == :screening { return }
   Speaker.clop(@track.taps.size)
-  @track.record(film_time(stamp))
-  advance_to(stamp)
+  time = projector.time_at(stamp)
+  if @phase == :rehearsing or 0 <= time <= @reel.length { @track.record(time) }
+  projector.advance_to(stamp)
 }
 
 pub fn practice(gait: Gait) { @practice_gait = gait }
 
-task rehearse {
-  @zero = await Window.next_frame()
+pub fn rehearse() { begin(:rehearsing) }
+
+pub fn record(chosen: Scene) {
+  @scene = chosen
+  begin(:recording, from: -countdown)
+}
+
+fn begin(next: Phase, from: Int = 0) {
+  pause()
+  @phase = next
+  @track = Track()
+  projector.roll(from)
+  Window.focus("shells")
+}
+
+pub action play(from: Int) {
+  restart if running
+
+  pause_at(from)
+  _ = await Speaker.wake()
+
+  // The whole track is handed to the audio clock at once, so a slow frame can't disturb it.
+  Speaker.play(@track.cues(from))
+  projector.roll(from, after: speaker.lead_time)
+}
+
+pub fn pause() { seek(projector.time) }
+
+pub fn seek(time: Int) {
+  play.stop()
+  pause_at(time)
+}
+
+fn pause_at(time: Int) {
+  Speaker.hush()
+  projector.hold(time)
+}
+
+task run_film {
+  projector.roll(0)
   loop {
     now = await Window.next_frame()
-    advance_to(now)
-    if @time >= @reel.length { rewind_practice() }
+    projector.advance_to(now)
+    if projector.is_rolling and projector.time >= @reel.length { end_reel() }
+  }
+}
+
+fn end_reel() {
+  match @phase {
+    :rehearsing => loop_practice()
+    :recording => {
+      @phase = :screening
+      play(0)
+    }
+    :screening => projector.hold(@reel.length)
   }
 }
 
 // The latest taps go back with the film, so that the listener isn't interrupted.
-fn rewind_practice() {
-  elapsed = @time
+fn loop_practice() {
+  elapsed = projector.time
   @track = Track(@track.taps.last_items(60).map(tap => tap - elapsed))
-  @zero += F64(elapsed)
-  @time = 0
+  projector.rewind(elapsed)
+}
+
+// A hidden tab gets no frames, so the film would be lost while its clock and its sound ran on.
+task mind_hiding {
+  loop {
+    await Window.wait_for(["visibilitychange"])
+    if Window.is_visible() { continue }
+    if @phase == :screening { pause() }
+    if @phase == :recording {
+      rehearse()
+      toasts.show("Cut! You left the stage, so that take was dropped.", duration: 0s)
+    }
+  }
 }

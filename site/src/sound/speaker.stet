@@ -1,10 +1,21 @@
 // Plays clops. It's a port so that tests can hear what the page plays, and when.
 import browser
+import ../track { Cue }
 import ./clop
+
+// Playback begins this many milliseconds after it's asked for, so that no cue is already overdue.
+pub const lead_time = 60
 
 pub port Speaker {
   // Sounds a tap now. Its position in the track chooses its voice.
   clop(tap: Int)
+
+  // Waits until the audio clock is running, since a browser may have suspended it.
+  wake() within 1s -> awake | silent
+  play(cues: List<Cue>)
+
+  // Drops the cues that haven't sounded yet.
+  hush()
 }
 
 pub data WebSpeaker {}
@@ -13,6 +24,25 @@ pub WebSpeaker is Speaker {
   fn clop(self, tap: Int) {
     sound = equipment() else return
     sound.strike(tap, sound.context.destination, 0.0)
+    if sound.context.state != :running { nudge() }
+  }
+
+  fn wake(self) -> Speaker.wake { await resume() }
+
+  fn play(self, cues: List<Cue>) {
+    sound = equipment() else return
+    output = GainNode(sound.context)
+    output.connect(sound.context.destination)
+    speaker.playback = output
+    now = sound.context.current_time
+    for cue in cues {
+      sound.strike(cue.tap, output, now + F64(lead_time + cue.delay) / 1000.0)
+    }
+  }
+
+  fn hush(self) {
+    if speaker.playback is some(output) { output.disconnect() }
+    speaker.playback = none
   }
 }
 
@@ -20,6 +50,21 @@ data Equipment { context: AudioContext, voices: List<AudioBuffer> }
 
 // A browser allows sound only after a press, so this is made for the first clop.
 var made: Equipment? = none
+
+// Played-back clops all go through this node, so that unplugging it silences them.
+var playback: GainNode? = none
+
+fn resume() -> Speaker.wake {
+  sound = equipment() else return :silent
+  await sound.context.resume() catch _ { return :silent }
+  :awake
+}
+
+action nudge() {
+  overlap if running
+
+  _ = await resume()
+}
 
 fn equipment() -> Equipment? {
   if @made is none and window.supports("AudioContext") {

@@ -1,0 +1,16 @@
+// The title cards at each end of a scene.
+import ./projector
+import ./studio
+
+pub view Cards() {
+  if projector.time < 0 and studio.phase == :recording {
+    <div class="title-card">
+      <small>"Scene {studio.scene.number()}"</small>
+      <strong>{studio.scene.title}</strong>
+      <em>{studio.scene.summary}</em>
+      <span class="count">{(-projector.time).ceil_div(1000)}</span>
+    </div>
+  } else if projector.time >= studio.reel.length - 900 and studio.phase != :rehearsing {
+    <div class="title-card"><strong>"The End"</strong></div>
+  }
+}

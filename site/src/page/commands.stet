@@ -1,0 +1,45 @@
+// What the keys do, and the buttons that do the same.
+import widgets/shortcuts { KeyCaps }
+import ./shells { clop_by_key }
+import ./studio
+import ./transport { play_or_pause }
+
+pub table Command | label: Str      | keys: Str {
+  retake          | "Retake"        | "r"
+  cut             | "Cut"           | "escape"
+  leave           | "Rehearse"      | "escape"
+  toggle          | "Play or pause" | "p"
+}
+
+// R is next to F, so during a take it does nothing.
+live available: List<Command> = match studio.phase {
+  :rehearsing => []
+  :recording => [:cut]
+  :screening => [:retake, :leave, :toggle]
+}
+
+var listener = shortcuts.Listener()
+
+pub fn press_key(event: KeyEvent) {
+  if event.key is "f" | "F" | "j" | "J" { return clop_by_key(event) }
+  if event.repeat { return }
+  commands = @available.map(it => shortcuts.Command { id: it, label: it.label, keys: it.keys })
+  if @listener.press(event, commands) is some(command) { run(command) }
+}
+
+fn run(command: Command) {
+  match command {
+    :retake => studio.record(studio.scene)
+    :cut | :leave => studio.rehearse()
+    :toggle => play_or_pause()
+  }
+}
+
+pub view CommandButton(command: Command, ...button) {
+  <button aria-label={command.label} on.click={run(command)} ...>
+    {command.label}
+    if @available.has(command) {
+      <span class="wide-only"><KeyCaps keys={command.keys}/></span>
+    }
+  </button>
+}

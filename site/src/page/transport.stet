@@ -1,0 +1,40 @@
+// The controls for playing a take back.
+import icons { Icon }
+import ./projector
+import ./studio
+
+pub fn timecode(time: Int) -> Text { "{time / 60_000}:{(time / 1000 % 60).zero_pad(2)}" }
+
+pub fn play_or_pause() {
+  if projector.is_rolling or studio.play.running {
+    studio.pause()
+  } else {
+    studio.play(if projector.time < studio.reel.length { projector.time } else { 0 })
+  }
+}
+
+pub view Transport() {
+  <div class="transport">
+    <button on.click={play_or_pause()}>
+      if projector.is_rolling or studio.play.running {
+        <Icon name={icons.pause}/>
+        "Pause"
+      } else {
+        <Icon name={icons.play}/>
+        "Play"
+      }
+    </button>
+    <input
+      type="range"
+      aria-label="Position in the film"
+      aria-valuetext={timecode(projector.time)}
+      max={studio.reel.length}
+      step="20"
+      value={projector.time}
+      on.input={studio.seek(value)}
+    />
+    <span id="timecode" class="muted">
+      "{timecode(projector.time)} / {timecode(studio.reel.length)}"
+    </span>
+  </div>
+}

@@ -1,0 +1,113 @@
+// Recording a take, and playing it back.
+import test_tabs { css, wait }
+import ./helpers { SilentSpeaker, open_page, play, record_take, text_of }
+import ./sound/speaker { Speaker }
+
+with test_tabs, Speaker = SilentSpeaker {}
+
+// The delay before each clop, for each time that playback was started.
+fn playbacks() -> List<List<Int>> {
+  Speaker.play.calls.map(call => call.args.cues.map(cue => cue.delay))
+}
+
+test "a take counts down, and begins with nothing left from the rehearsal" {
+  tab = open_page()
+  play(tab, [300], 6)
+  tab.click("Record The Stranger")
+  expect text_of(tab, ".count") == "3" and text_of(tab, "#imagined") == "Nothing yet"
+  expect tab.is_focused("Clop") and tab.is_visible("Stand by")
+  wait(2500ms)
+  expect text_of(tab, ".count") == "1"
+  wait(1s)
+  expect tab.count(css(".title-card")) == 0 and tab.is_visible("Recording")
+}
+
+test "playback has each tap at the millisecond it was made, and none from the countdown" {
+  tab = open_page()
+  record_take(tab, [-500, 1203, 1237, 1237, 9001, 31_700])
+  expect Speaker.clop.calls.size == 6
+  expect playbacks() == [[1203, 1237, 1237, 9001, 31_700]]
+}
+
+test "the screening shows each creature when its taps sound, and stops at the end" {
+  tab = open_page()
+  record_take(tab, [5000, 5300, 5600, 5900, 6200])
+  wait(4500ms)
+  expect text_of(tab, "#imagined") == "Nothing yet"
+  wait(2200ms)
+  expect text_of(tab, "#imagined") == "A trotting horse" and text_of(tab, "#on-film") == "Walk"
+  wait(30s)
+  expect text_of(tab, "#timecode") == "0:31 / 0:31" and tab.is_visible("The End")
+  tab.click("Play")
+  expect text_of(tab, "#timecode") == "0:00 / 0:31" and playbacks().size == 2
+}
+
+test "pausing silences the track, and playing from the middle keeps its timing" {
+  tab = open_page()
+  record_take(tab, [1203, 9001, 9037, 20_000])
+  hushes = Speaker.hush.calls.size
+  tab.press("p")
+  expect Speaker.hush.calls.size == hushes + 1
+  tab.type("Position in the film", "9000")
+  wait(5s)
+  expect text_of(tab, "#timecode") == "0:09 / 0:31"
+  tab.click("Play")
+  expect playbacks().last() == [1, 37, 11_000]
+}
+
+test "keys pressed during a screening make no sound, and don't change the take" {
+  tab = open_page()
+  record_take(tab, [1203])
+  for key in ["f", "j", "space", "enter"] { tab.press(key) }
+  wait(1s)
+  tab.type("Position in the film", "0")
+  tab.click("Play")
+  expect Speaker.clop.calls.size == 1 and playbacks() == [[1203], [1203]]
+}
+
+test "a retake silences the old take, and starts with an empty track" {
+  tab = open_page()
+  record_take(tab, [1203])
+  hushes = Speaker.hush.calls.size
+  tab.press("r")
+  expect Speaker.hush.calls.size > hushes and tab.is_focused("Clop")
+  wait(36s)
+  expect playbacks() == [[1203], []]
+}
+
+test "a slip onto R doesn't spoil a take, and Escape cuts it" {
+  tab = open_page()
+  tab.click("Record The Stranger")
+  wait(5s)
+  tab.press("r")
+  expect tab.is_visible("Recording")
+  tab.press("escape")
+  wait(40s)
+  expect tab.is_visible("First, rehearse") and playbacks().is_empty()
+}
+
+test "the strip hides the footfalls behind the barn until the horse is out again" {
+  tab = open_page()
+  tab.click("Record The Stranger")
+
+  // The horse is hidden from 15.0 s to 17.4 s, for 8 of the 28 footfalls within the strip's reach.
+  wait(19_250ms)
+  expect text_of(tab, "#on-film") == "Trot behind the barn"
+  expect tab.count(css(".horseshoe")) == 20 and tab.is_visible("Keep going!")
+}
+
+test "hiding the tab drops a take, and pauses a screening" {
+  tab = open_page()
+  tab.click("Record The Stranger")
+  wait(5s)
+  tab.hide()
+  wait(1m)
+  tab.show()
+  expect tab.is_visible("Cut! You left the stage, so that take was dropped.")
+
+  record_take(tab, [1203])
+  tab.hide()
+  wait(1m)
+  tab.show()
+  expect tab.is_visible("Play") and text_of(tab, "#timecode") == "0:00 / 0:31"
+}
