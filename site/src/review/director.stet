@@ -1,0 +1,79 @@
+// The director watches a take, and has a note on each passage of the film.
+import ../film/reel { Passage, Reel }
+import ../listener/listener { imagine_at }
+import ../listener/species { Species }
+import ../track { Track }
+import ./matching { tolerance }
+import ./remarks { Remark }
+import ./sync { Sync, compare }
+import ./tally { Tally }
+
+// An average offset beyond this many milliseconds is worth a note.
+const noticeable_drift = 40
+
+pub data Note { passage: Passage, tally: Tally, remark: Remark }
+pub data Review { tally: Tally, notes: List<Note> }
+
+pub fn review(reel: Reel, track: Track) -> Review {
+  sync = compare(track.taps, reel.footfall_times())
+  Review {
+    tally: Tally { offsets: sync.offsets, strays: sync.is_stray.count(is_stray => is_stray) },
+    notes: List.filled_by(reel.passages.size, index => note_on(reel, track, sync, index)),
+  }
+}
+
+fn note_on(reel: Reel, track: Track, sync: Sync, index: Int) -> Note {
+  passage = reel.passages[index]
+  var offsets = List<Int?>(), strays: Size = 0, imagined = List<Species>()
+  for i, footfall in reel.footfalls {
+    if passage.start <= footfall.at < passage.end { offsets.push(sync.offsets[i]) }
+  }
+
+  for i, tap in track.taps {
+    if passage_of_tap(reel, tap) != index { continue }
+    if sync.is_stray[i] { strays += 1 }
+    if imagine_at(track, tap) is some(dream) { imagined.push(dream.species()) }
+  }
+
+  tally = Tally { offsets, strays }
+  Note { passage, tally, remark: remark_on(passage, tally, oddity(imagined)) }
+}
+
+// A tap that's a little early belongs to the passage that it was meant for. One from before the
+// horse sets off, or after it stops, goes with the first passage or the last.
+fn passage_of_tap(reel: Reel, tap: Int) -> Int {
+  reel.passages.find_last_where(passage => passage.start - tolerance <= tap) else 0
+}
+
+// The strange creature that the listener imagined for at least half of these taps, if there is one.
+fn oddity(imagined: [Species]) -> Species? {
+  imagined.first_where(species => {
+    not species.is_ordinary() and 2 * imagined.count(other => other == species) >= imagined.size
+  })
+}
+
+// The director only mentions the worst thing.
+fn remark_on(passage: Passage, tally: Tally, creature: Species?) -> Remark {
+  footfalls = tally.offsets.size
+  taps = tally.hits() + tally.strays
+  if passage.gait == :halt {
+    return if taps == 0 { :kept_still } else { :fidgeted }
+  }
+
+  if taps == 0 { return :silent }
+  if creature is some(species) { return :imagined(species) }
+  if taps * 4 < footfalls * 3 { return :too_few }
+  if taps * 4 > footfalls * 5 { return :too_many }
+  if tally.hits() * 4 < footfalls * 3 { return :out_of_step }
+
+  drift = tally.drift() else panic("most of the footfalls were hit")
+  if drift > noticeable_drift { return :late }
+  if drift < -noticeable_drift { return :early }
+  is_clean = tally.hits() == footfalls and tally.strays == 0
+  if is_clean and tally.score() >= 80 { :good } else { :ragged }
+}
+
+// The note to show when the film is at `time`.
+pub fn Review.note_at(self, time: Int) -> Note? {
+  @notes.first_where(note => note.passage.start <= time < note.passage.end)
+}

@@ -1,0 +1,65 @@
+import ../film/scenes { Scene }
+import ./remarks { evidence }
+
+fn remarks_on(scene: Scene, taps: [Int]) -> List<Remark> {
+  review(scene.reel(), Track(taps)).notes.map(note => note.remark)
+}
+
+fn perfect(scene: Scene) -> List<Int> { scene.reel().footfall_times() }
+
+// The note on the first scene's first trot, which has 16 footfalls from 10.2 s on.
+fn trot_remark(taps: [Int]) -> Remark { remarks_on(:stranger, taps)[1] }
+
+test "a perfect take gets only praise, and the listener imagines only healthy horses" {
+  scene = Scene.all[each(0..Scene.all.size)]
+  track = Track(perfect(scene))
+  expect review(scene.reel(), track).tally.score() == 100
+  expect remarks_on(scene, track.taps).all(remark => remark.is_praise())
+  for tap in track.taps {
+    expect imagine_at(track, tap)?.species().is_ordinary() == true
+  }
+}
+
+test "going quiet behind the barn is noted there, and nowhere else" {
+  expect remarks_on(:stranger, perfect(:stranger).filter(tap => not (15_000 <= tap < 17_400)))
+    == [:good, :good, :silent, :good, :good, :good, :good]
+}
+
+test "each fault gets its own note" {
+  taps = perfect(:stranger)
+  expect trot_remark(taps.map(tap => tap + 41)) == :late
+  expect trot_remark(taps.map(tap => tap + 40)) == :good
+  expect trot_remark(taps.map(tap => tap - 41)) == :early
+  expect trot_remark(taps.map(tap => tap + 150)) == :out_of_step
+  expect trot_remark(taps.filter(tap => tap != 12_000)) == :ragged
+  expect trot_remark(taps.filter(tap => tap < 10_200 or tap % 600 == 0)) == :too_few
+  expect trot_remark(taps + [10_350, 10_650, 10_950, 14_250, 14_550]) == :too_many
+  expect trot_remark(taps + taps.map(tap => tap + 50)) == :imagined(:pair)
+  expect trot_remark(taps.map(tap => if tap % 600 == 0 { tap } else { tap + 80 }))
+    == :imagined(:limper)
+}
+
+test "a clop during a halt is noted, but an early first step isn't" {
+  // The horse halts from 6 s to 8 s.
+  expect remarks_on(:gulch, perfect(:gulch) + [7000])[1] == :fidgeted
+  expect remarks_on(:gulch, perfect(:gulch).map(tap => tap - 120))[1] == :kept_still
+}
+
+test "drumming as fast as possible hits everything, and scores little" {
+  tally = review(Scene.stranger.reel(), Track(List.filled_by(390, i => i * 80))).tally
+  expect tally.hits() == tally.offsets.size and tally.score() < 25
+}
+
+test "a note gives its figures" {
+  expect evidence(Tally { offsets: [30, none, 38], strays: 1 })
+    == "2 of 3 footfalls, 1 stray clop, 34 ms late on average"
+  expect evidence(Tally { offsets: [-5], strays: 0 }) == "1 of 1 footfalls, 5 ms early on average"
+  expect evidence(Tally { offsets: [], strays: 0 }) == "not a clop"
+}
+
+test "the notes add up to the whole take" (times: List<u16>) {
+  reviewed = review(Scene.gulch.reel(), Track(times.map(time => Int(time))))
+  expect reviewed.notes.flat_map(note => note.tally.offsets) == reviewed.tally.offsets
+  expect reviewed.notes.sum(note => note.tally.strays) == reviewed.tally.strays
+  expect reviewed.tally.hits() + reviewed.tally.strays == times.size
+}
