@@ -1,10 +1,10 @@
 import widgets/toasts
-import ./page/commands { CommandButton, press_key }
+import ./page/commands { press_key }
 import ./page/desk { Desk }
+import ./page/screening { Screening }
 import ./page/screens { Screens }
 import ./page/strip { Strip }
 import ./page/studio
-import ./page/transport { Transport }
 import ./sound/speaker { Speaker, WebSpeaker }
 
 with Speaker = WebSpeaker {}
@@ -17,10 +17,8 @@ view Page() {
     </header>
     <Screens/>
     <Strip/>
-    if studio.phase == :screening {
-      <Transport/>
-      <CommandButton command={:retake}/>
-      <CommandButton command={:leave}/>
+    if studio.review is some(review) {
+      <Screening review={review}/>
     } else {
       <Desk/>
     }

@@ -10,6 +10,8 @@ pub table Scene | title: Str          | summary: Str {
 
 pub fn Scene.number(self) -> Int { Int(self) + 1 }
 
+pub fn Scene.next(self) -> Scene? { Scene.all.get(Int(self) + 1) }
+
 pub fn Scene.reel(self) -> Reel {
   match self {
     :stranger => Reel([

@@ -25,3 +25,21 @@ em { font-size: 3.6cqw }
   line-height: 11.2cqw;
   text-align: center;
 }
+
+.comment {
+  position: absolute;
+  inset: 3cqw 0 auto;
+  z-index: 2;
+  display: flex;
+  align-items: center;
+  gap: 1.6cqw;
+  width: fit-content;
+  max-width: 92%;
+  margin: 0 auto;
+  padding: 1.2cqw 2.6cqw;
+  border-radius: 1cqw;
+  background: #17100ae6;
+  color: #f6e9c8;
+  font: italic max(3.4cqw, 0.85rem) / 1.2 var(--font-heading);
+}
+.comment :global(svg) { flex: none; width: 1em; height: 1em; color: var(--brass) }

@@ -1,8 +1,11 @@
-// The title cards at each end of a scene.
+// What's laid over the film: a title card at each end of a scene, and the director's comments.
+import icons { Icon }
 import ./projector
 import ./studio
 
 pub view Cards() {
+  live note = studio.review?.note_at(projector.time)
+
   if projector.time < 0 and studio.phase == :recording {
     <div class="title-card">
       <small>"Scene {studio.scene.number()}"</small>
@@ -12,5 +15,7 @@ pub view Cards() {
     </div>
   } else if projector.time >= studio.reel.length - 900 and studio.phase != :rehearsing {
     <div class="title-card"><strong>"The End"</strong></div>
+  } else if @note is some(note) {
+    <p class="comment"><Icon name={icons.megaphone}/>{note.remark.words(note.passage)}</p>
   }
 }

@@ -9,11 +9,11 @@ figure { margin: 0; min-width: 0 }
   container-type: inline-size;
   user-select: none;
 }
-.screen :global(svg) { display: block; width: 100%; height: 100% }
+.screen > :global(svg) { display: block; width: 100%; height: 100% }
 
 /* Silent films were dyed to suit the hour. */
-[data-scene="gulch"] :global(svg) { filter: hue-rotate(-22deg) saturate(1.25) }
-[data-scene="express"] :global(svg) { filter: hue-rotate(175deg) brightness(0.85) contrast(1.1) }
+[data-scene="gulch"] > :global(svg) { filter: hue-rotate(-22deg) saturate(1.25) }
+[data-scene="express"] > :global(svg) { filter: hue-rotate(175deg) brightness(0.85) contrast(1.1) }
 
 /* An old print is dark at the corners, and has a scratch or two that wander. */
 .film::after, .film::before { content: ""; position: absolute; inset: 0; pointer-events: none; z-index: 1 }

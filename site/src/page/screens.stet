@@ -6,7 +6,7 @@ import ./projector
 import ./studio
 
 pub view Screens() {
-  <div class="screens">
+  <div id="screens" class="screens">
     <figure>
       <div
         class="screen film"

@@ -3,6 +3,7 @@ import widgets/toasts
 import ../film/gait { Gait }
 import ../film/scenes { Scene, practice_reel }
 import ../listener/listener { imagine_at }
+import ../review/director
 import ../review/sync { compare }
 import ../sound/speaker { Speaker }
 import ../track { Track }
@@ -20,6 +21,7 @@ pub var track = Track()
 
 pub live reel = if @phase == :rehearsing { practice_reel(@practice_gait) } else { @scene.reel() }
 pub live sync = compare(@track.taps, @reel.footfall_times())
+pub live review = if @phase == :screening { some(director.review(@reel, @track)) } else { none }
 
 // How many of the track's taps have sounded.
 pub live taps_heard = @track.count_by(projector.time)

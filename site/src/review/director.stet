@@ -73,7 +73,9 @@ fn remark_on(passage: Passage, tally: Tally, creature: Species?) -> Remark {
   if is_clean and tally.score() >= 80 { :good } else { :ragged }
 }
 
-// The note to show when the film is at `time`.
+// The note to show when the film is at `time`. One on a short passage lingers, so it can be read.
 pub fn Review.note_at(self, time: Int) -> Note? {
-  @notes.first_where(note => note.passage.start <= time < note.passage.end)
+  @notes.first_where(
+    note => note.passage.start <= time < max(note.passage.end, note.passage.start + 2200)
+  )
 }

@@ -1,0 +1,76 @@
+// The director's verdict and notes, which go under a take while it's screened.
+import icons { Icon }
+import ../review/director { Note, Review }
+import ../review/matching { tolerance }
+import ../review/remarks { evidence, verdict }
+import ./commands { CommandButton }
+import ./projector
+import ./studio
+import ./transport { Transport, timecode }
+
+pub view Screening(review: Review) {
+  live current_start = review.note_at(projector.time)?.passage.start
+
+  <Transport/>
+  <div class="screening">
+    <Verdict review={review}/>
+    <section>
+      <h2>"The director's notes"</h2>
+      <ol>
+        for note in review.notes key note.passage.start {
+          <NoteRow note={note} is_current={@current_start == note.passage.start}/>
+        }
+      </ol>
+    </section>
+  </div>
+}
+
+view Verdict(review: Review) {
+  live score = review.tally.score()
+
+  <section class="verdict">
+    <h2>"Scene {studio.scene.number()}: {studio.scene.title}"</h2>
+    <div class="result" role="status">
+      <strong id="score">"{@score}%"</strong>
+      <div>
+        <q id="verdict">{verdict(@score)}</q>
+        <p id="totals">{evidence(review.tally)}</p>
+      </div>
+    </div>
+    <div class="row">
+      <CommandButton command={:retake} class="primary"/>
+      if studio.scene.next() is some(next) {
+        <button on.click={studio.record(next)}>"Next scene"</button>
+      }
+      <CommandButton command={:leave}/>
+    </div>
+    <small>
+      "A clop counts if it's within {tolerance} ms of a footfall, and the closer the better. Misses and strays cost the same."
+    </small>
+  </section>
+}
+
+view NoteRow(note: Note, is_current: Bool) {
+  <li>
+    <button
+      class="plain note"
+      class.current={is_current}
+      class.praise={note.remark.is_praise()}
+      on.click={watch(note)}
+    >
+      <Icon name={if note.remark.is_praise() { icons.check } else { icons.megaphone }}/>
+      <span>
+        <b class="words">{note.remark.words(note.passage)}</b>
+        <small class="facts">
+          "{timecode(note.passage.start)} · {note.passage.label()} · {evidence(note.tally)}"
+        </small>
+      </span>
+    </button>
+  </li>
+}
+
+// This starts a little before the passage, to leave time to look up.
+fn watch(note: Note) {
+  studio.play(max(note.passage.start - 1000, 0))
+  Window.scroll_to("screens")
+}
