@@ -16,19 +16,19 @@ main {
   display: grid;
   grid-template-columns: minmax(0, 1fr);
   gap: 0.75rem;
-  max-width: clamp(44rem, (100svh - 24rem) * 3.2, 100rem);
+  max-width: clamp(38rem, (100svh - 24rem) * 3.2, 100rem);
   margin: 0 auto;
   padding: 1rem 1.5rem 3rem;
   background: none;
   outline: none;
 }
 
-.masthead { display: flex; flex-wrap: wrap; align-items: baseline; justify-content: space-between; gap: 0 1.5rem }
-.masthead h1 { color: var(--brass); font-size: clamp(1.4rem, 3vw, 2.2rem); line-height: 1.2 }
+.masthead { margin: 0; display: flex; flex-wrap: wrap; align-items: baseline; justify-content: space-between; gap: 0 1.5rem }
+.masthead h1 { margin: 0; color: var(--brass); font-size: clamp(1.4rem, 3vw, 2.2rem); line-height: 1.2 }
 .masthead h1 i { color: var(--foreground); font-size: 0.65em; font-weight: 400 }
-.masthead p { color: var(--muted-foreground); font: italic 1.1rem var(--font-heading) }
+.masthead p { margin: 0; color: var(--muted-foreground); font: italic 1.1rem var(--font-heading) }
 
 @media (max-width: 640px) {
   main { gap: 0.5rem; padding: 0.5rem 0.75rem 2rem }
-  .masthead p { font-size: 0.85rem }
+  .masthead p { font-size: 0.8rem }
 }

@@ -1,5 +1,5 @@
 import test_tabs { css, open_tab, wait }
-import ./helpers { SilentSpeaker, play, text_of }
+import ./helpers { SilentSpeaker, open_page, play, text_of }
 
 with test_tabs, Speaker = SilentSpeaker {}
 
@@ -75,4 +75,15 @@ test "the strip marks a hit, a miss and a second tap at the same footfall" {
   play(tab, [1200, 60, 840], 1)
   wait(200ms)
   expect [".hit", ".missed", ".tap", ".stray"].map(mark => tab.count(css(mark))) == [2, 1, 2, 1]
+}
+
+test "the film, the daydream and the shells are all in sight during a take, even on a phone" {
+  (width, height) = each((390, 660), (1280, 720), (844, 390))
+  tab = open_page()
+  tab.resize(width, height)
+  tab.click("Record The Night Express")
+  shells = tab.bounding_box("Clop")
+  expect tab.bounding_box(css("#screens")).y >= -1.0
+    and shells.y + shells.height <= F64(height) + 1.0
+  expect not tab.overflows_horizontally(css("html"))
 }

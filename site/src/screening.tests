@@ -18,9 +18,9 @@ test "the verdict and the notes give a take's figures" {
 
   // That's 20 hits of 180 points and 59 of 240, out of 91 times 240. The drift is 1200 ms over 79.
   expect text_of(tab, "#score") == "81%" and text_of(tab, "#verdict") == "That's a horse."
-  expect text_of(tab, "#totals") == "79 of 90 footfalls, 1 stray clop, 15 ms late on average"
+  expect text_of(tab, "#totals") == "79 of 90 footfalls, 1 stray clop, 15 ms late"
   expect tab.texts(css(".facts")) == [
-    "0:01 · Walk · 20 of 20 footfalls, 60 ms late on average",
+    "0:01 · Walk · 20 of 20 footfalls, 60 ms late",
     "0:10 · Trot · 16 of 16 footfalls",
     "0:15 · Trot behind the barn · 0 of 8 footfalls",
     "0:17 · Trot · 10 of 10 footfalls",

@@ -16,6 +16,6 @@ pub view Cards() {
   } else if projector.time >= studio.reel.length - 900 and studio.phase != :rehearsing {
     <div class="title-card"><strong>"The End"</strong></div>
   } else if @note is some(note) {
-    <p class="comment"><Icon name={icons.megaphone}/>{note.remark.words(note.passage)}</p>
+    <p class="comment"><Icon name={icons.megaphone}/>{note.words}</p>
   }
 }

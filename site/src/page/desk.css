@@ -1,14 +1,15 @@
 .desk {
   display: grid;
-  grid-template: "before shells after" minmax(9.5rem, auto) / 1fr 1.5fr 1fr;
+  grid-template: "before shells after" minmax(9.5rem, auto) / 1fr 1.4fr 1fr;
   gap: 1rem 1.5rem;
+  margin-top: 0.5rem;
 }
 .desk > :global(.shells) { grid-area: shells }
 .before { grid-area: before }
 .after { grid-area: after }
-section { display: flex; flex-direction: column; align-items: flex-start; gap: 0.45rem; min-width: 0 }
-h2 { color: var(--brass); font-size: 1.05rem }
-p { color: var(--muted-foreground) }
+section { display: flex; flex-direction: column; align-items: flex-start; gap: 0.55rem; min-width: 0 }
+h2 { margin: 0; color: var(--brass); font-size: 1.05rem }
+p { margin: 0; color: var(--muted-foreground) }
 progress { width: 100% }
 .scene { justify-content: flex-start; width: 100% }
 .on-air { color: var(--bad) }

@@ -1,6 +1,7 @@
 .screening { display: grid; grid-template-columns: minmax(19rem, 1fr) 2fr; align-items: start; gap: 1rem 2rem }
-section { display: grid; gap: 0.5rem }
-h2 { color: var(--brass); font-size: 1.05rem }
+section { display: grid; gap: 0.7rem }
+small { color: var(--muted-foreground) }
+h2 { margin: 0; color: var(--brass); font-size: 1.05rem }
 
 .result { display: flex; align-items: center; gap: 0.9rem }
 .result strong { font: 700 3.2rem/1 var(--font-heading) }

@@ -45,7 +45,7 @@ view Verdict(review: Review) {
       <CommandButton command={:leave}/>
     </div>
     <small>
-      "A clop counts if it's within {tolerance} ms of a footfall, and the closer the better. Misses and strays cost the same."
+      "A clop counts if it's within {tolerance} ms of a footfall, and the closer the better. A stray counts as a miss. Early and late are averages."
     </small>
   </section>
 }
@@ -60,7 +60,7 @@ view NoteRow(note: Note, is_current: Bool) {
     >
       <Icon name={if note.remark.is_praise() { icons.check } else { icons.megaphone }}/>
       <span>
-        <b class="words">{note.remark.words(note.passage)}</b>
+        <b class="words">{note.words}</b>
         <small class="facts">
           "{timecode(note.passage.start)} · {note.passage.label()} · {evidence(note.tally)}"
         </small>
@@ -72,5 +72,5 @@ view NoteRow(note: Note, is_current: Bool) {
 // This starts a little before the passage, to leave time to look up.
 fn watch(note: Note) {
   studio.play(max(note.passage.start - 1000, 0))
-  Window.scroll_to("screens")
+  Window.scroll_into_view("screens")
 }

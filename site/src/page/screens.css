@@ -48,7 +48,7 @@ figcaption small { color: var(--muted-foreground); font-size: 0.72rem; letter-sp
 figcaption b { overflow: hidden; color: var(--foreground); font: 700 1.15rem/1.4 var(--font-heading); text-overflow: ellipsis }
 
 @media (max-width: 640px) and (orientation: portrait) {
-  .screens { grid-template-columns: min(100%, 42svh); justify-content: center; gap: 0.3rem }
+  .screens { grid-template-columns: min(100%, 38svh); justify-content: center; gap: 0.3rem }
   figcaption { margin-top: 0.1rem }
   figcaption small { font-size: 0.62rem; letter-spacing: 0.04em }
   figcaption b { font-size: 0.95rem }

@@ -18,7 +18,7 @@
 }
 svg { width: min(100%, 17rem); height: auto; overflow: visible }
 .hint { font-size: 1rem }
-.hint :global(kbd) { color: var(--brass); font-size: 1rem; font-weight: 700 }
+.hint :global(kbd kbd) { border: 0; background: #f1e3c0; box-shadow: 0 2px 0 #8d7453; color: #2e2117; font-size: 1rem; font-weight: 700 }
 .touch { display: none }
 .slab { fill: #8a7a68 }
 .husk { fill: #7d4a24 }
@@ -32,4 +32,11 @@ svg { width: min(100%, 17rem); height: auto; overflow: visible }
 @media (hover: none) {
   .keys { display: none }
   .touch { display: inline }
+}
+@media (max-width: 640px) {
+  svg { width: 12rem }
+}
+@media (max-height: 520px) {
+  .shells { flex-direction: row; gap: 1.5rem }
+  svg { width: 11rem }
 }

@@ -23,7 +23,7 @@ pub view Shells() {
     </svg>
     <span class="hint">
       <span class="keys">
-        "Press " <KeyCaps keys="f"/> " and " <KeyCaps keys="j"/> ", or click here"
+        "Press " <KeyCaps keys="f"/> " and " <KeyCaps keys="j"/> " or click here"
       </span>
       <span class="touch">"Drum here with two fingers"</span>
     </span>

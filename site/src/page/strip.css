@@ -10,3 +10,7 @@ text { fill: #cdb891; font-size: 11px; font-weight: 600; letter-spacing: 0.1em; 
 .link { stroke: var(--good); stroke-width: 2 }
 .tap { fill: #fff6e0 }
 .stray { stroke: var(--bad); stroke-width: 2.5; stroke-linecap: round }
+
+@media (max-width: 640px), (max-height: 520px) {
+  .strip { height: 56px }
+}

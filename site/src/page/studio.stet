@@ -54,6 +54,7 @@ fn begin(next: Phase, from: Int = 0) {
   @track = Track()
   projector.roll(from)
   Window.focus("shells")
+  Window.scroll_into_view("screens")
 }
 
 pub action play(from: Int) {

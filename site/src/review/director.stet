@@ -4,21 +4,29 @@ import ../listener/listener { imagine_at }
 import ../listener/species { Species }
 import ../track { Track }
 import ./matching { tolerance }
-import ./remarks { Remark }
+import ./remarks { Remark, reworded }
 import ./sync { Sync, compare }
 import ./tally { Tally }
 
 // An average offset beyond this many milliseconds is worth a note.
 const noticeable_drift = 40
 
-pub data Note { passage: Passage, tally: Tally, remark: Remark }
+pub data Note { passage: Passage, tally: Tally, remark: Remark, words: Text }
 pub data Review { tally: Tally, notes: List<Note> }
 
 pub fn review(reel: Reel, track: Track) -> Review {
   sync = compare(track.taps, reel.footfall_times())
+  var notes = List<Note>(), said = List<Text>()
+  for index in 0..reel.passages.size {
+    note = note_on(reel, track, sync, index)
+    repeats = said.count(words => words == note.words)
+    said.push(note.words)
+    notes.push(Note { ..note, words: reworded(note.remark, note.words, repeats) })
+  }
+
   Review {
     tally: Tally { offsets: sync.offsets, strays: sync.is_stray.count(is_stray => is_stray) },
-    notes: List.filled_by(reel.passages.size, index => note_on(reel, track, sync, index)),
+    notes,
   }
 }
 
@@ -36,7 +44,8 @@ fn note_on(reel: Reel, track: Track, sync: Sync, index: Int) -> Note {
   }
 
   tally = Tally { offsets, strays }
-  Note { passage, tally, remark: remark_on(passage, tally, oddity(imagined)) }
+  remark = remark_on(passage, tally, oddity(imagined))
+  Note { passage, tally, remark, words: remark.words(passage) }
 }
 
 // A tap that's a little early belongs to the passage that it was meant for. One from before the

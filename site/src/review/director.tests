@@ -52,8 +52,8 @@ test "drumming as fast as possible hits everything, and scores little" {
 
 test "a note gives its figures" {
   expect evidence(Tally { offsets: [30, none, 38], strays: 1 })
-    == "2 of 3 footfalls, 1 stray clop, 34 ms late on average"
-  expect evidence(Tally { offsets: [-5], strays: 0 }) == "1 of 1 footfalls, 5 ms early on average"
+    == "2 of 3 footfalls, 1 stray clop, 34 ms late"
+  expect evidence(Tally { offsets: [-5], strays: 0 }) == "1 of 1 footfalls, 5 ms early"
   expect evidence(Tally { offsets: [], strays: 0 }) == "not a clop"
 }
 
@@ -62,4 +62,15 @@ test "the notes add up to the whole take" (times: List<u16>) {
   expect reviewed.notes.flat_map(note => note.tally.offsets) == reviewed.tally.offsets
   expect reviewed.notes.sum(note => note.tally.strays) == reviewed.tally.strays
   expect reviewed.tally.hits() + reviewed.tally.strays == times.size
+}
+
+test "the director doesn't use the same words twice running" {
+  words = review(Scene.stranger.reel(), Track()).notes.map(note => note.words)
+  expect words[..2] == [
+    "It's a silent picture, but not that silent.",
+    "Again! It's a silent picture, but not that silent.",
+  ]
+  praise = review(Scene.stranger.reel(), Track(perfect(:stranger))).notes.map(note => note.words)
+  expect praise[1] == "Crisp! I can smell the saddle soap."
+    and praise[3] == "Just like that. Don't change a thing."
 }

@@ -44,6 +44,20 @@ pub fn Remark.words(self, passage: Passage) -> Text {
   }
 }
 
+// The director tires of saying the same thing. It's been said `repeats` times already.
+pub fn reworded(remark: Remark, words: Str, repeats: Int) -> Text {
+  if repeats == 0 { return words }
+  if remark.is_praise() {
+    return [
+      "Just like that. Don't change a thing.",
+      "I believe every hoof.",
+      "Give this person a raise.",
+    ][(repeats - 1) % 3]
+  }
+
+  ["Again! ", "Must I repeat myself? ", "I give up. "][min(repeats - 1, 2)] + words
+}
+
 table praise(gait: Gait) -> Str {
   :walk   => "Now that's a mosey."
   :trot   => "Crisp! I can smell the saddle soap."
@@ -63,7 +77,7 @@ table complaint(species: Species) -> Str {
   else        => "That's certainly a horse."
 }
 
-// The figures behind a note, such as "11 of 12 footfalls, 2 strays, 34 ms late on average".
+// The figures behind a note, such as "11 of 12 footfalls, 2 strays, 34 ms late".
 pub fn evidence(tally: Tally) -> Text {
   var parts = List<Text>()
   if not tally.offsets.is_empty() {
@@ -75,7 +89,7 @@ pub fn evidence(tally: Tally) -> Text {
   }
 
   if tally.drift() is some(drift) and drift != 0 {
-    parts.push("{drift.abs()} ms {if drift > 0 { "late" } else { "early" }} on average")
+    parts.push("{drift.abs()} ms {if drift > 0 { "late" } else { "early" }}")
   }
 
   if parts.is_empty() { "not a clop" } else { parts.join(", ") }
