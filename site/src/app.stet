@@ -1,6 +1,8 @@
 import widgets/toasts
 import ./page/commands { press_key }
 import ./page/desk { Desk }
+import ./page/projector
+import ./page/sharing
 import ./page/screening { Screening }
 import ./page/screens { Screens }
 import ./page/strip { Strip }
@@ -8,6 +10,11 @@ import ./page/studio
 import ./sound/speaker { Speaker, WebSpeaker }
 
 with Speaker = WebSpeaker {}
+
+task open_studio {
+  projector.roll(0)
+  await sharing.open_link()
+}
 
 view Page() {
   <main class="dark" on.keydown={press_key(event)}>

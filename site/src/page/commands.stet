@@ -4,18 +4,19 @@ import ./shells { clop_by_key }
 import ./studio
 import ./transport { play_or_pause }
 
-pub table Command | label: Str      | keys: Str {
-  retake          | "Retake"        | "r"
-  cut             | "Cut"           | "escape"
-  leave           | "Rehearse"      | "escape"
-  toggle          | "Play or pause" | "p"
+pub table Command | label: Str        | keys: Str {
+  retake          | "Retake"          | "r"
+  try_it          | "Record your own" | "r"
+  cut             | "Cut"             | "escape"
+  leave           | "Rehearse"        | "escape"
+  toggle          | "Play or pause"   | "p"
 }
 
 // R is next to F, so during a take it does nothing.
 live available: List<Command> = match studio.phase {
   :rehearsing => []
   :recording => [:cut]
-  :screening => [:retake, :leave, :toggle]
+  :screening => [:retake, :try_it, :leave, :toggle]
 }
 
 var listener = shortcuts.Listener()
@@ -29,7 +30,7 @@ pub fn press_key(event: KeyEvent) {
 
 fn run(command: Command) {
   match command {
-    :retake => studio.record(studio.scene)
+    :retake | :try_it => studio.record(studio.scene)
     :cut | :leave => studio.rehearse()
     :toggle => play_or_pause()
   }

@@ -37,6 +37,7 @@ view Rehearsal() {
       }
     </div>
     <p>{advice(studio.practice_gait)}</p>
+    <button class="link" on.click={studio.demonstrate()}>"Watch a professional"</button>
   </section>
 }
 

@@ -5,6 +5,7 @@ import ../review/matching { tolerance }
 import ../review/remarks { evidence, verdict }
 import ./commands { CommandButton }
 import ./projector
+import ./sharing
 import ./studio
 import ./transport { Transport, timecode }
 
@@ -29,7 +30,7 @@ view Verdict(review: Review) {
   live score = review.tally.score()
 
   <section class="verdict">
-    <h2>"Scene {studio.scene.number()}: {studio.scene.title}"</h2>
+    <h2>"{studio.artist.credit} of {studio.scene.title}"</h2>
     <div class="result" role="status">
       <strong id="score">"{@score}%"</strong>
       <div>
@@ -38,9 +39,14 @@ view Verdict(review: Review) {
       </div>
     </div>
     <div class="row">
-      <CommandButton command={:retake} class="primary"/>
-      if studio.scene.next() is some(next) {
-        <button on.click={studio.record(next)}>"Next scene"</button>
+      if studio.artist == :player {
+        <CommandButton command={:retake} class="primary"/>
+        if studio.scene.next() is some(next) {
+          <button on.click={studio.record(next)}>"Next scene"</button>
+        }
+        <button on.click={sharing.copy_link()}><Icon name={icons.link}/>"Copy link"</button>
+      } else {
+        <CommandButton command={:try_it}/>
       }
       <CommandButton command={:leave}/>
     </div>

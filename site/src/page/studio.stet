@@ -4,6 +4,7 @@ import ../film/gait { Gait }
 import ../film/scenes { Scene, practice_reel }
 import ../listener/listener { imagine_at }
 import ../review/director
+import ../review/link { Take }
 import ../review/sync { compare }
 import ../sound/speaker { Speaker }
 import ../track { Track }
@@ -14,6 +15,14 @@ const countdown = 3000
 
 pub type Phase = rehearsing | recording | screening
 
+// Who made the track.
+pub table Artist | credit: Str {
+  player         | "Your take"
+  friend         | "A friend's take"
+  professional   | "A professional's take"
+}
+
+pub var artist = Artist.player
 pub var phase = Phase.rehearsing
 pub var practice_gait = Gait.walk
 pub var scene = Scene.stranger
@@ -46,6 +55,23 @@ pub fn rehearse() { begin(:rehearsing) }
 pub fn record(chosen: Scene) {
   @scene = chosen
   begin(:recording, from: -countdown)
+}
+
+pub fn screen(shown: Take, artist: Artist) {
+  seek(0)
+  @phase = :screening
+  @artist = artist
+  @scene = shown.scene
+  @track = shown.track
+}
+
+pub fn demonstrate() {
+  screen(
+    Take { scene: :stranger, track: Track(Scene.stranger.reel().footfall_times()) },
+    :professional,
+  )
+  play(0)
+  Window.scroll_into_view("screens")
 }
 
 fn begin(next: Phase, from: Int = 0) {
@@ -81,7 +107,6 @@ fn pause_at(time: Int) {
 }
 
 task run_film {
-  projector.roll(0)
   loop {
     now = await Window.next_frame()
     projector.advance_to(now)
@@ -93,7 +118,7 @@ fn end_reel() {
   match @phase {
     :rehearsing => loop_practice()
     :recording => {
-      @phase = :screening
+      screen(Take { scene: @scene, track: @track }, :player)
       play(0)
     }
     :screening => projector.hold(@reel.length)

@@ -15,7 +15,11 @@ pub fn play_or_pause() {
 
 pub view Transport() {
   <div class="transport">
-    <button on.click={play_or_pause()}>
+    <button
+      class.primary={studio.artist != :player}
+      autofocus={studio.artist == :friend}
+      on.click={play_or_pause()}
+    >
       if projector.is_rolling or studio.play.running {
         <Icon name={icons.pause}/>
         "Pause"

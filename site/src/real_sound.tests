@@ -1,0 +1,21 @@
+// These use the browser's own Web Audio, where the other page tests have a fake speaker.
+import test_tabs { wait }
+import ./helpers { open_page, text_of }
+
+with test_tabs
+
+test "a screening can be played, paused, left and reloaded with real sound" {
+  tab = open_page("/?scene=express&taps=1200-1390-1580")
+  tab.click("Play")
+  wait(3s)
+  expect text_of(tab, "#imagined") == "A horse, standing still"
+  tab.click("Pause")
+  tab.click("Rehearse")
+  tab.press("f")
+  expect text_of(tab, "#imagined") == "Something with hooves"
+
+  tab.click("Watch a professional")
+  wait(2s)
+  tab.reload()
+  expect tab.is_visible("First, rehearse")
+}

@@ -1,0 +1,52 @@
+// Screening other people's takes.
+import test_tabs { css, wait }
+import ./helpers { SilentSpeaker, open_page, record_take, text_of }
+import ./sound/speaker { Speaker }
+
+with test_tabs, Speaker = SilentSpeaker {}
+
+test "a copied link plays the same take, with the same timing and the same notes" {
+  tab = open_page()
+  record_take(tab, [1203, 1237, 9001])
+  tab.click("Copy link")
+  (_, query) = (tab.copied() else "").cut('?')
+  expect query == "scene=stranger&taps=1203-1237-9001"
+
+  friend = open_page("/?{query else ""}")
+  wait(2s)
+  expect friend.is_visible("A friend's take of The Stranger") and friend.is_focused("Play")
+  expect text_of(friend, "#timecode") == "0:00 / 0:31"
+  expect friend.texts(css(".note")) == tab.texts(css(".note"))
+  friend.click("Play")
+  expect Speaker.play.calls.size == 2
+  expect Speaker.play.calls[1].args.cues.map(cue => cue.delay) == [1203, 1237, 9001]
+}
+
+test "the same taps give the same creature, whichever scene they're played over" {
+  tab = open_page("/?scene={each("stranger", "gulch", "express")}&taps=2000-2200-2400-2600-2800")
+  tab.type("Position in the film", "2800")
+  expect text_of(tab, "#imagined") == "A horse with 6 legs"
+    and tab.count(css(".creature .leg")) == 6
+}
+
+test "a friend's take leads on to recording the same scene" {
+  tab = open_page("/?scene=express&taps=1200")
+  tab.click("Record your own")
+  expect text_of(tab, ".title-card strong") == "The Night Express"
+  wait(40s)
+  expect tab.is_visible("Your take of The Night Express") and text_of(tab, "#score") == "0%"
+  expect tab.address() == "/"
+}
+
+test "a damaged link says so, and opens the rehearsal" {
+  tab = open_page(each("/?scene=gulch&taps=1200-15", "/?scene=gulch", "/?scene=sequel&taps=5"))
+  expect tab.is_visible("That link is damaged, so its take can't be shown.")
+  expect tab.is_visible("First, rehearse")
+}
+
+test "the professional hits every footfall" {
+  tab = open_page()
+  tab.click("Watch a professional")
+  expect text_of(tab, "#score") == "100%" and text_of(tab, "#totals") == "90 of 90 footfalls"
+  expect Speaker.play.calls[0].args.cues.size == 90
+}
