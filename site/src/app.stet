@@ -1,6 +1,7 @@
 import widgets/toasts
 import ./page/commands { press_key }
 import ./page/desk { Desk }
+import ./page/menagerie { Menagerie }
 import ./page/projector
 import ./page/sharing
 import ./page/screening { Screening }
@@ -29,6 +30,7 @@ view Page() {
     } else {
       <Desk/>
     }
+    <Menagerie/>
     <toasts.ToastList/>
   </main>
 }

@@ -41,18 +41,19 @@ test "the listener imagines what's tapped, whatever the film shows" {
   tab = open_tab("/")
   tab.set_frame_rate(10)
   tab.click(each("Walk", "Trot", "Canter"))
-  expect text_of(tab, "#imagined") == "Nothing yet" and tab.count(css(".creature")) == 0
+  expect text_of(tab, "#imagined") == "Nothing yet" and tab.count(css(".screen .creature")) == 0
 
   play(tab, [500, 300], 4)
   expect text_of(tab, "#imagined") == "A limping horse"
-  expect tab.count(css(".creature .leg")) == 4 and tab.count(css(".bandage")) == 1
+  expect tab.count(css(".screen .creature .leg")) == 4 and tab.count(css(".screen .bandage")) == 1
 
   play(tab, [150], 7)
   expect text_of(tab, "#imagined") == "A horse with 8 legs"
-  expect tab.count(css(".creature .leg")) == 8 and tab.count(css(".bandage")) == 0
+  expect tab.count(css(".screen .creature .leg")) == 8 and tab.count(css(".screen .bandage")) == 0
 
   play(tab, [390, 60], 5)
-  expect text_of(tab, "#imagined") == "Two horses" and tab.count(css(".creature .horse")) == 2
+  expect text_of(tab, "#imagined") == "Two horses"
+    and tab.count(css(".screen .creature .horse")) == 2
 
   wait(2s)
   expect text_of(tab, "#imagined") == "Two horses, standing still"

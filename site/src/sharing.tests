@@ -26,7 +26,7 @@ test "the same taps give the same creature, whichever scene they're played over"
   tab = open_page("/?scene={each("stranger", "gulch", "express")}&taps=2000-2200-2400-2600-2800")
   tab.type("Position in the film", "2800")
   expect text_of(tab, "#imagined") == "A horse with 6 legs"
-    and tab.count(css(".creature .leg")) == 6
+    and tab.count(css(".screen .creature .leg")) == 6
 }
 
 test "a friend's take leads on to recording the same scene" {

@@ -12,6 +12,7 @@ h2 { margin: 0; color: var(--brass); font-size: 1.05rem }
 p { margin: 0; color: var(--muted-foreground) }
 progress { width: 100% }
 .scene { justify-content: flex-start; width: 100% }
+.best { margin-inline-start: auto; font-weight: 400 }
 .on-air { color: var(--bad) }
 .on-air::before { content: "● " / "" }
 

@@ -3,6 +3,7 @@ import icons { Icon }
 import ../film/gait { Gait }
 import ../film/scenes { Scene }
 import ./commands { CommandButton }
+import ./progress
 import ./projector
 import ./shells { Shells }
 import ./studio
@@ -42,17 +43,20 @@ view Rehearsal() {
 }
 
 view SceneList() {
+  live suggested = Scene.all.first_where(scene => progress.best_score(scene) is none)
+
   <section class="after">
     <h2>"Then record a scene"</h2>
     for scene in Scene.all {
       <button
         class="scene"
-        class.primary={scene == :stranger}
+        class.primary={scene == @suggested}
         aria-label="Record {scene.title}"
         on.click={studio.record(scene)}
       >
         <Icon name={icons.clapperboard}/>
         <span>{scene.title}</span>
+        if progress.best_score(scene) is some(best) { <span class="best">"Best {best}%"</span> }
       </button>
     }
   </section>

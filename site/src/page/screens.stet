@@ -2,6 +2,7 @@
 import ../film/picture { Picture }
 import ../listener/bubble { Bubble, caption }
 import ./cards { Cards }
+import ./menagerie { FindCount }
 import ./projector
 import ./studio
 
@@ -21,7 +22,10 @@ pub view Screens() {
       </figcaption>
     </figure>
     <figure>
-      <div class="screen"><Bubble dream={studio.dream} time={projector.time}/></div>
+      <div class="screen">
+        <Bubble dream={studio.dream} time={projector.time}/>
+        <FindCount/>
+      </div>
       <figcaption>
         <small>"The listener imagines"</small>
         <b id="imagined">{caption(studio.dream, projector.time)}</b>

@@ -8,6 +8,7 @@ import ../review/link { Take }
 import ../review/sync { compare }
 import ../sound/speaker { Speaker }
 import ../track { Track }
+import ./progress
 import ./projector
 
 // A take begins with a title card, which counts down for this long.
@@ -46,6 +47,7 @@ pub fn clop(stamp: F64) {
   time = projector.time_at(stamp)
   if @phase == :rehearsing or 0 <= time <= @reel.length { @track.record(time) }
   projector.advance_to(stamp)
+  if @dream is some(dream) { progress.note_creature(dream.species()) }
 }
 
 pub fn practice(gait: Gait) { @practice_gait = gait }
@@ -119,6 +121,7 @@ fn end_reel() {
     :rehearsing => loop_practice()
     :recording => {
       screen(Take { scene: @scene, track: @track }, :player)
+      if @review is some(review) { progress.note_score(@scene, review.tally.score()) }
       play(0)
     }
     :screening => projector.hold(@reel.length)

@@ -1,0 +1,52 @@
+// The menagerie and the best scores.
+import test_tabs { css, wait }
+import ./helpers { SilentSpeaker, open_page, play, record_take, text_of }
+import ./sound/speaker { Speaker }
+
+with test_tabs, Speaker = SilentSpeaker {}
+
+test "a creature joins the menagerie once, and is still there after a reload" {
+  tab = open_page()
+  play(tab, [1000], 4)
+  expect text_of(tab, ".finds") == "0 of 12 found"
+  play(tab, [1000], 3)
+  play(tab, [100], 8)
+  tab.reload()
+  expect text_of(tab, ".finds") == "2 of 12 found"
+  expect tab.texts(css(".found h3")) == ["A horsipede", "An enormous horse"]
+  expect tab.count(css("h3", text: "Not found yet")) == 10
+}
+
+test "two tabs add to the same menagerie" {
+  (first, second) = (open_page(), open_page())
+  for _ in 0..5 {
+    wait(300ms)
+    first.press("f")
+    second.press("f")
+    wait(300ms)
+    first.press("f")
+  }
+
+  expect first.texts(css(".found h3")) == ["A walking horse", "A trotting horse"]
+  expect second.texts(css(".found h3")) == ["A walking horse", "A trotting horse"]
+}
+
+test "a worse take doesn't replace the best score" {
+  tab = open_page()
+
+  // Nine of the 90 footfalls, dead on.
+  record_take(tab, List.filled_by(9, i => 1200 + 450 * i))
+  tab.click("Retake")
+  wait(36s)
+  expect text_of(tab, "#score") == "0%"
+  tab.click("Rehearse")
+  expect tab.texts(css(".scene")) == ["The Stranger Best 10%", "Dry Gulch", "The Night Express"]
+}
+
+test "watching someone else's take earns nothing" {
+  tab = open_page()
+  tab.click("Watch a professional")
+  wait(35s)
+  tab.click("Rehearse")
+  expect text_of(tab, ".finds") == "0 of 12 found" and tab.count(css(".best")) == 0
+}
