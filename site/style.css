@@ -9,7 +9,7 @@
   --font-heading: Rockwell, "Roboto Slab", Georgia, "Liberation Serif", serif;
 }
 
-body { background: radial-gradient(ellipse at 50% 0, #33231a, #150f0c 70%) fixed }
+body { background: radial-gradient(ellipse at 50% 0, #33231a, #150f0c 70%) top / 100% 50rem no-repeat #150f0c }
 
 /* The width follows the window's height, so that the screens and the shells are in sight together. */
 main {

@@ -22,7 +22,11 @@ live available: List<Command> = match studio.phase {
 var listener = shortcuts.Listener()
 
 pub fn press_key(event: KeyEvent) {
-  if event.key is "f" | "F" | "j" | "J" { return clop_by_key(event) }
+  // The codes are for keyboards that have no Latin letters.
+  if event.key is "f" | "F" | "j" | "J" or event.code is "KeyF" | "KeyJ" {
+    return clop_by_key(event)
+  }
+
   if event.repeat { return }
   commands = @available.map(it => shortcuts.Command { id: it, label: it.label, keys: it.keys })
   if @listener.press(event, commands) is some(command) { run(command) }

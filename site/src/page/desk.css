@@ -20,5 +20,5 @@ progress { width: 100% }
   .desk { grid-template: "shells shells" "before after" / 1fr 1fr }
 }
 @media (max-width: 640px) {
-  .desk { grid-template: "shells" "after" "before" / 1fr }
+  .desk { grid-template: "shells" "before" "after" / 1fr }
 }

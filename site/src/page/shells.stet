@@ -14,6 +14,8 @@ pub view Shells() {
     aria-label="Clop"
     autofocus
     on.pointerdown={if event.button == 0 { studio.clop(event.time_stamp) }}
+    // A phone doesn't allow sound until the first finger has lifted.
+    on.pointerup={studio.wake_speaker()}
     on.keydown={if event.key is " " | "Enter" { clop_by_key(event) }}
   >
     <svg viewBox="0 0 300 104" aria-hidden="true">

@@ -44,10 +44,17 @@ pub live dream = if @latest_tap is some(tap) { imagine_at(@track, tap) } else { 
 pub fn clop(stamp: F64) {
   if @phase == :screening { return }
   Speaker.clop(@track.taps.size)
+  wake_speaker()
   time = projector.time_at(stamp)
   if @phase == :rehearsing or 0 <= time <= @reel.length { @track.record(time) }
   projector.advance_to(stamp)
   if @dream is some(dream) { progress.note_creature(dream.species()) }
+}
+
+pub action wake_speaker() {
+  overlap if running
+
+  _ = await Speaker.wake()
 }
 
 pub fn practice(gait: Gait) { @practice_gait = gait }

@@ -24,10 +24,13 @@ pub WebSpeaker is Speaker {
   fn clop(self, tap: Int) {
     sound = equipment() else return
     sound.strike(tap, sound.context.destination, 0.0)
-    if sound.context.state != :running { nudge() }
   }
 
-  fn wake(self) -> Speaker.wake { await resume() }
+  fn wake(self) -> Speaker.wake {
+    sound = equipment() else return :silent
+    await sound.context.resume() catch _ { return :silent }
+    :awake
+  }
 
   fn play(self, cues: List<Cue>) {
     sound = equipment() else return
@@ -53,18 +56,6 @@ var made: Equipment? = none
 
 // Played-back clops all go through this node, so that unplugging it silences them.
 var playback: GainNode? = none
-
-fn resume() -> Speaker.wake {
-  sound = equipment() else return :silent
-  await sound.context.resume() catch _ { return :silent }
-  :awake
-}
-
-action nudge() {
-  overlap if running
-
-  _ = await resume()
-}
 
 fn equipment() -> Equipment? {
   if @made is none and window.supports("AudioContext") {
