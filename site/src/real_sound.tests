@@ -19,3 +19,8 @@ test "a screening can be played, paused, left and reloaded with real sound" {
   tab.reload()
   expect tab.is_visible("First, rehearse")
 }
+
+test "pressing things at random breaks nothing" {
+  set_time_limit(120s)
+  open_page(each("/", "/?scene=gulch&taps=1200-1500-1560-9000")).run_random_steps(40)
+}

@@ -111,3 +111,10 @@ test "hiding the tab drops a take, and pauses a screening" {
   tab.show()
   expect tab.is_visible("Play") and text_of(tab, "#timecode") == "0:00 / 0:31"
 }
+
+test "a clop in the countdown moves a shell, though the listener doesn't hear it" {
+  tab = open_page()
+  tab.click("Record The Stranger")
+  tab.press("j")
+  expect tab.count(css(".struck")) == 1 and text_of(tab, "#imagined") == "Nothing yet"
+}

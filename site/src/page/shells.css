@@ -16,7 +16,7 @@
   -webkit-user-select: none;
   -webkit-tap-highlight-color: transparent;
 }
-svg { width: min(100%, 17rem); height: auto; overflow: visible }
+svg { width: min(100%, 17rem); height: auto; overflow: visible; pointer-events: none }
 .hint { font-size: 1rem }
 .hint :global(kbd kbd) { border: 0; background: #f1e3c0; box-shadow: 0 2px 0 #8d7453; color: #2e2117; font-size: 1rem; font-weight: 700 }
 .touch { display: none }
@@ -27,7 +27,17 @@ svg { width: min(100%, 17rem); height: auto; overflow: visible }
 .fiber, .eyes, .knock { fill: none; stroke-linecap: round }
 .fiber { stroke: #a56c3a; stroke-width: 2 }
 .eyes { stroke: #33190a; stroke-width: 8 }
-.knock { stroke: var(--brass); stroke-width: 3 }
+.knock { stroke: var(--brass); stroke-width: 3; opacity: 0 }
+
+.shell { translate: 0 -16px }
+.struck .shell { animation: lift 0.2s ease-in }
+.struck .knock { animation: ring 0.2s }
+@keyframes lift {
+  from { translate: 0 0; rotate: 0deg }
+}
+@keyframes ring {
+  from { opacity: 1 }
+}
 
 @media (hover: none) {
   .keys { display: none }

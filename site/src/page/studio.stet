@@ -33,9 +33,7 @@ pub live reel = if @phase == :rehearsing { practice_reel(@practice_gait) } else 
 pub live sync = compare(@track.taps, @reel.footfall_times())
 pub live review = if @phase == :screening { some(director.review(@reel, @track)) } else { none }
 
-// How many of the track's taps have sounded.
-pub live taps_heard = @track.count_by(projector.time)
-pub live latest_tap: Int? = @track.taps.get(@taps_heard - 1)
+live latest_tap: Int? = @track.taps.get(@track.count_by(projector.time) - 1)
 
 // This follows the latest tap and not the time, so that it isn't worked out again for each frame.
 pub live dream = if @latest_tap is some(tap) { imagine_at(@track, tap) } else { none }
