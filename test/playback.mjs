@@ -1,6 +1,6 @@
 #!/usr/bin/env node
-// Plays a take in the built site, and checks what reaches Chromium's own audio clock. The page tests
-// can't see past the Speaker port.
+// Checks the two ends of a take in the built site, which the page tests can't reach: that a tap is
+// timed by its event's stamp, and what playback hands to Chromium's own audio clock.
 import assert from "node:assert/strict"
 import { spawn, spawnSync } from "node:child_process"
 import fs from "node:fs"
@@ -74,6 +74,18 @@ try {
   const times = clops.map(clop => taps[0] + Math.round((clop.when - clops[0].when) * 1000))
   assert.deepEqual(times, taps)
   assert(clops.every(clop => clop.peak > 0.3), "A clop is silent.")
+
+  // These two presses arrive together, but were made 250 ms apart. That's 50 units of the strip.
+  await until(`document.querySelector("[aria-label=Rehearse]").click(), true`)
+  const now = Date.now() / 1000
+  for (const timestamp of [now - 0.25, now]) {
+    await send("Input.dispatchKeyEvent", { type: "keyDown", key: "f", timestamp })
+  }
+  const [first, second] = await until(`{
+    const boxes = [...document.querySelectorAll(".tap, .stray")].map(mark => mark.getBBox())
+    boxes.length == 2 && boxes.map(box => box.x + box.width / 2)
+  }`)
+  assert.equal(Math.round(second - first), 50)
 } finally {
   browser.kill()
   server.close()

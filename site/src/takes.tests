@@ -118,3 +118,21 @@ test "a clop in the countdown moves a shell, though the listener doesn't hear it
   tab.press("j")
   expect tab.count(css(".struck")) == 1 and text_of(tab, "#imagined") == "Nothing yet"
 }
+
+test "the picture waits for the sound's lead, so that the two start together" {
+  tab = open_page("/?scene=stranger&taps=1200")
+  tab.set_frame_rate(100)
+  tab.click("Play")
+  wait(1240ms)
+  expect text_of(tab, "#imagined") == "Nothing yet"
+  wait(40ms)
+  expect text_of(tab, "#imagined") == "Something with hooves"
+}
+
+test "the film is screened even if the sound won't wake" {
+  tab = open_page("/?scene=stranger&taps=1200")
+  Speaker.wake.answer_next(each(:timed_out, :silent))
+  tab.click("Play")
+  wait(3500ms)
+  expect text_of(tab, "#imagined") == "A horse, standing still"
+}

@@ -1,5 +1,5 @@
 import ../film/scenes { Scene }
-import ./remarks { evidence }
+import ./remarks { evidence, verdict }
 
 fn remarks_on(scene: Scene, taps: [Int]) -> List<Remark> {
   review(scene.reel(), Track(taps)).notes.map(note => note.remark)
@@ -73,4 +73,9 @@ test "the director doesn't use the same words twice running" {
   praise = review(Scene.stranger.reel(), Track(perfect(:stranger))).notes.map(note => note.words)
   expect praise[1] == "Crisp! I can smell the saddle soap."
     and praise[3] == "Just like that. Don't change a thing."
+}
+
+test "each verdict begins at its own score" {
+  expect [0, 1, 44, 45, 69, 70, 84, 85].map(score => verdict(score)[..4])
+    == ["Did ", "What", "What", "It'l", "It'l", "That", "That", "Prin"]
 }
