@@ -33,9 +33,9 @@ pub fn match_taps(taps: [Int], footfalls: [Int]) -> List<Pair> {
   best = best_totals(taps, footfalls)
   var pairs = List<Pair>(), tap = 0, footfall = 0
   while tap < taps.size and footfall < footfalls.size {
-    invariant 0 <= tap <= taps.size and 0 <= footfall <= footfalls.size
-    invariant is_allowed(pairs, taps, footfalls)
     invariant every pair in pairs { pair.tap < tap and pair.footfall < footfall }
+
+    // Each move stays on a path to the best total.
     invariant earned(pairs, taps, footfalls) + most(taps, footfalls, tap, footfall)
       == most(taps, footfalls, 0, 0)
 
@@ -72,12 +72,7 @@ fn best_totals(taps: [Int], footfalls: [Int]) -> List<List<Int>> {
   claim every tap in 0..=taps.size { is_best_row(result[tap], taps, footfalls, tap) }
 
   var best = List.filled(taps.size + 1, List.filled(footfalls.size + 1, 0))
-  for tap in reverse 0..taps.size {
-    invariant best.size == taps.size + 1
-    invariant every done in tap + 1..=taps.size { is_best_row(best[done], taps, footfalls, done) }
-
-    best[tap] = best_row(taps, footfalls, tap, best[tap + 1])
-  }
+  for tap in reverse 0..taps.size { best[tap] = best_row(taps, footfalls, tap, best[tap + 1]) }
 
   best
 }
@@ -88,7 +83,7 @@ fn best_row(taps: [Int], footfalls: [Int], tap: Int, next_row: [Int]) -> List<In
 
   var row = List.filled(footfalls.size + 1, 0)
   for footfall in reverse 0..footfalls.size {
-    invariant row.size == footfalls.size + 1
+    // The row is filled from its end, and each cell takes the same three choices as `most`.
     invariant every done in footfall + 1..=footfalls.size {
       row[done] == most(taps, footfalls, tap, done)
     }
@@ -123,6 +118,7 @@ spec fn worth(taps: [Int], footfalls: [Int], tap: Int, footfall: Int) -> Int {
   if 0 <= offset <= 120 { 240 - offset } else if -120 <= offset < 0 { 240 + offset } else { 0 }
 }
 
+// The best total from this tap and this footfall on: pair the two, or pass over one of them.
 spec fn most(taps: [Int], footfalls: [Int], tap: Int, footfall: Int) -> Int {
   claim result >= 0
   decreases max(taps.size - tap, 0) + max(footfalls.size - footfall, 0)

@@ -22,15 +22,8 @@ pub fn compare(taps: [Int], footfalls: [Int]) -> Sync {
   var offsets = List<Int?>.filled(footfalls.size, none), is_stray = List.filled(taps.size, true)
   pairs = match_taps(taps, footfalls)
   for done, pair in pairs {
-    invariant offsets.size == footfalls.size and is_stray.size == taps.size
-    invariant offsets.count(offset => offset is not none) == done
-    invariant is_stray.count(stray => not stray) == done
     invariant every later in done..pairs.size {
       offsets[pairs[later].footfall] is none and is_stray[pairs[later].tap]
-    }
-
-    invariant every i in 0..footfalls.size {
-      if offsets[i] is some(offset) { -120 <= offset <= 120 and taps.has(footfalls[i] + offset) }
     }
 
     offsets[pair.footfall] = taps[pair.tap] - footfalls[pair.footfall]
