@@ -12,6 +12,12 @@ pub fn compare(taps: [Int], footfalls: [Int]) -> Sync {
   claim result.offsets.count(offset => offset is not none)
     == result.is_stray.count(is_stray => not is_stray)
 
+  // Every pair in the best matching is credited, with its true offset.
+  claim every pair in match_taps(taps, footfalls) {
+    result.offsets[pair.footfall] == some(taps[pair.tap] - footfalls[pair.footfall])
+      and not result.is_stray[pair.tap]
+  }
+
   // A footfall is only credited with a tap that was really made, and was close to it.
   claim every i in 0..footfalls.size {
     if result.offsets[i] is some(offset) {
