@@ -1,0 +1,111 @@
+// Runs in the tab before the page does, and records what would come out of the loudspeaker.
+//
+// The page's AudioContext is swapped for an offline one, so Chromium's own audio engine renders
+// whatever the page has wired up, sample for sample. The page's clock, frames and timers are then
+// stepped in time with that rendering. So a slow machine hears just what a fast one does.
+{
+  // Chromium renders 128 samples at a time, which at this rate is 4 ms. Every wait is a multiple.
+  const samplesPerMs = 32
+  const longestRecording = 90_000
+
+  let now = 0
+  performance.now = () => now
+
+  const timers = new Map()
+  let lastTimer = 0
+  const addTimer = (due, callback) => (timers.set(++lastTimer, { due, callback }), lastTimer)
+  window.setTimeout = (callback, delay = 0) => addTimer(now + delay, callback)
+  window.requestAnimationFrame = callback => addTimer(now + 1, () => callback(now))
+  window.clearTimeout = window.cancelAnimationFrame = id => timers.delete(id)
+  Object.defineProperty(Event.prototype, "timeStamp", { get: () => now })
+
+  // As in a strict browser, the audio clock stands still until the page has asked it to resume.
+  const audio = new OfflineAudioContext(1, longestRecording * samplesPerMs, samplesPerMs * 1000)
+  let wakingTime = 0
+  let waking, awakeSince, rendering
+  audio.resume = () => waking ??= new Promise(resolve => {
+    const wake = () => resolve(void (awakeSince = now))
+    if (wakingTime == 0) wake()
+    else setTimeout(wake, wakingTime)
+  })
+  window.AudioContext = function () { return audio }
+
+  function keepRendering() {
+    if (rendering) OfflineAudioContext.prototype.resume.call(audio)
+    else rendering = audio.startRendering()
+  }
+
+  // Lets the page finish what it has started.
+  const settle = () => new Promise(resolve => {
+    const { port1, port2 } = new MessageChannel()
+    port1.onmessage = resolve
+    port2.postMessage(null)
+  })
+
+  // Where the film was in each frame, read from the strip, which slides by a unit every 5 ms.
+  const frames = []
+  function filmPosition() {
+    const transform = document.querySelector(".strip > g")?.getAttribute("transform") ?? "(0"
+    return -5 * parseFloat(transform.split("(")[1])
+  }
+
+  async function runFrame(frameLength) {
+    if (awakeSince !== undefined) {
+      // Chromium rounds this up to a whole block, so aim just short of the one that's wanted.
+      const stopped = audio.suspend((now + frameLength - awakeSince - 0.01) / 1000)
+      keepRendering()
+      await stopped
+    }
+
+    now += frameLength
+    for (const [id, { due, callback }] of [...timers]) {
+      if (due > now || !timers.delete(id)) continue
+      callback()
+      await settle()
+    }
+
+    frames.push({ time: now, film: filmPosition() })
+  }
+
+  // Splits a recording at its silences, into [first sample, last sample, peak].
+  function findSounds(samples) {
+    const sounds = []
+    samples.forEach((sample, i) => {
+      if (sample == 0) return
+      if (sounds.length == 0 || i - sounds.at(-1)[1] > samplesPerMs) sounds.push([i, i, 0])
+      const sound = sounds.at(-1)
+      sound[1] = i
+      sound[2] = Math.max(sound[2], Math.abs(sample))
+    })
+    return sounds
+  }
+
+  function filmPositionAt(time) {
+    const next = frames.findIndex(frame => frame.time > time)
+    const [before, after] = [frames[next - 1], frames[next]]
+    return before.film + (after.film - before.film) * (time - before.time) / (after.time - before.time)
+  }
+
+  window.microphone = {
+    now: () => now,
+    setWakingTime(time) { wakingTime = time },
+
+    async wait(time, frameLength = 20) {
+      await settle()
+      for (const end = now + time; now < end;) await runFrame(Math.min(frameLength, end - now))
+    },
+
+    // Ends the recording. For each sound so far, this gives when it began by the page's clock,
+    // where the film was just then, how long it lasted and how loud it was.
+    async stop() {
+      if (awakeSince === undefined) return []
+      keepRendering()
+      const samples = (await rendering).getChannelData(0)
+      return findSounds(samples.subarray(0, (now - awakeSince) * samplesPerMs)).map(([first, last, peak]) => {
+        const time = awakeSince + first / samplesPerMs
+        const length = Math.round((last - first) / samplesPerMs)
+        return { time: Math.round(time), film: Math.round(filmPositionAt(time)), length, peak }
+      })
+    },
+  }
+}

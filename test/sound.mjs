@@ -1,0 +1,101 @@
+#!/usr/bin/env node
+// Listens to the built site: what reaches the loudspeaker, and where the film is as it does.
+import assert from "node:assert/strict"
+import fs from "node:fs"
+import { withChromium } from "./chromium.mjs"
+
+const microphone = fs.readFileSync(new URL("microphone.js", import.meta.url), "utf8")
+
+const take = "/?scene=stranger&taps=203-537-1001-1650-2222"
+
+await withChromium(async open => {
+  // Opens an address, takes some steps, and returns the clops that were heard. Each has to be a
+  // single whole clop, since two that overlap would be longer or louder.
+  async function listen(address, steps) {
+    const tab = await open(address, microphone)
+    await tab.until(`microphone.wait(20).then(() => !!document.querySelector(".strip"))`)
+    await tab.run("microphone.wait(100)")
+    const start = await tab.run("microphone.now()")
+    const key = (type, key) => tab.send("Input.dispatchKeyEvent", { type, key })
+    await steps({
+      wait: (...times) => tab.run(`microphone.wait(${times})`),
+      setWakingTime: time => tab.run(`microphone.setWakingTime(${time})`),
+      press: name => key("keyDown", name).then(() => key("keyUp", name)),
+      click: label => tab.run(`[...document.querySelectorAll("button")]
+        .find(button => (button.ariaLabel ?? button.innerText).includes(${JSON.stringify(label)}))
+        .click()`),
+    })
+
+    const sounds = await tab.run("microphone.stop()")
+    await tab.close()
+    for (const { length, peak } of sounds) {
+      assert(length == 160 && 0.4 < peak && peak < 0.8, `This isn't one clop: ${length} ms, peak ${peak}.`)
+    }
+
+    return { times: sounds.map(({ time }) => time - start), film: sounds.map(({ film }) => film) }
+  }
+
+  const pressed = await listen("/", async ({ press, wait }) => {
+    for (const key of ["f", "j", " ", "Enter", "f"]) {
+      await press(key)
+      await wait(300)
+    }
+  })
+  assert.deepEqual(pressed.times, [0, 300, 600, 900, 1200], "Each press is one clop, at once.")
+
+  const played = await listen(take, async ({ click, wait }) => {
+    await click("Play")
+    await wait(3000)
+  })
+  assert.deepEqual(played.film, [203, 537, 1001, 1650, 2222], "Each clop sounds on its own frame.")
+  assert.deepEqual(played.times, [263, 597, 1061, 1710, 2282], "Playback starts 60 ms after Play.")
+
+  const paused = await listen(take, async ({ click, wait }) => {
+    await click("Play")
+    await wait(860)
+    await click("Pause")
+    await wait(1000)
+    await click("Play")
+    await wait(2000)
+  })
+  assert.deepEqual(paused.film, [203, 537, 1001, 1650, 2222], "A pause drops and repeats no clop.")
+  assert.deepEqual(paused.times, [263, 597, 2121, 2770, 3342], "A pause is silent.")
+
+  const restarted = await listen(take, async ({ click, wait }) => {
+    await click("Play")
+    await wait(860)
+    await click("0:01 · Walk")
+    await wait(3000)
+  })
+  assert.deepEqual(restarted.film, [203, 537, 203, 537, 1001, 1650, 2222], "A note replaces what's playing.")
+
+  const left = await listen(take, async ({ click, press, wait }) => {
+    await click("Play")
+    await wait(860)
+    await click("Rehearse")
+    await wait(2000)
+    await press("f")
+    await wait(300)
+  })
+  assert.deepEqual(left.times, [263, 597, 2860], "Leaving silences the track, but not the shells.")
+
+  const drowsy = await listen(take, async ({ click, setWakingTime, wait }) => {
+    await setWakingTime(500)
+    await click("Play")
+    await wait(3500)
+  })
+  assert.deepEqual(drowsy.film, [203, 537, 1001, 1650, 2222], "The film waits for the sound to wake.")
+
+  // The first clop is in the countdown, and the scene is 31,760 ms long. It runs at just four
+  // frames a second, which mustn't move a clop.
+  const recorded = await listen("/", async ({ click, press, wait }) => {
+    await click("Record The Stranger")
+    for (const gap of [2000, 2200, 460, 14_540, 15_000]) {
+      await wait(gap, 252)
+      await press("f")
+    }
+    await wait(33_000, 252)
+  })
+  const made = [1200, 1660, 16_200, 31_200]
+  assert.deepEqual(recorded.film, [-1000, ...made, ...made], "A take is heard again as it was made.")
+})
