@@ -86,6 +86,14 @@ await withChromium(async open => {
   })
   assert.deepEqual(drowsy.film, [203, 537, 1001, 1650, 2222], "The film waits for the sound to wake.")
 
+  // The film gives up waiting after a second, so it's 700 ms in when the sound wakes.
+  const overslept = await listen(take, async ({ click, setWakingTime, wait }) => {
+    await setWakingTime(1700)
+    await click("Play")
+    await wait(5000)
+  })
+  assert.deepEqual(overslept.film, [1001, 1650, 2222], "Sound that wakes late joins the film in step.")
+
   // The first clop is in the countdown, and the scene is 31,760 ms long. It runs at just four
   // frames a second, which mustn't move a clop.
   const recorded = await listen("/", async ({ click, press, wait }) => {

@@ -24,12 +24,15 @@ fn waiting_to_play() -> BrowserTab {
   tab
 }
 
-test "the film waits a second for the sound, and then rolls anyway" {
+test "the film waits a second for the sound, and then rolls to its end without it" {
   tab = waiting_to_play()
   wait(1400ms)
   expect text_of(tab, "#timecode") == "0:00 / 0:31"
   wait(500ms)
   expect text_of(tab, "#timecode") == "0:01 / 0:31"
+  wait(31s)
+  expect text_of(tab, "#timecode") == "0:31 / 0:31" and tab.is_visible("Play")
+  expect Speaker.play.calls.is_empty()
 }
 
 test "a screening that's paused while the sound is waking stays paused" {

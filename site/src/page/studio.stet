@@ -94,11 +94,16 @@ pub action play(from: Int) {
   restart if running
 
   pause_at(from)
-  _ = await Speaker.wake()
+  var woken = await Speaker.wake()
+
+  // Cues on a clock that hasn't started would all be late, so the film rolls in silence until it
+  // has.
+  if woken is :timed_out { projector.roll(from) }
+  while woken is :timed_out { woken = await Speaker.wake() }
 
   // The whole track is handed to the audio clock at once, so a slow frame can't disturb it.
-  Speaker.play(@track.cues(from))
-  projector.roll(from, after: speaker.lead_time)
+  Speaker.play(@track.cues(projector.time))
+  projector.roll(projector.time, after: speaker.lead_time)
 }
 
 pub fn pause() { seek(projector.time) }
@@ -129,7 +134,10 @@ fn end_reel() {
       if @review is some(review) { progress.note_score(@scene, review.tally.score()) }
       play(0)
     }
-    :screening => projector.hold(@reel.length)
+    :screening => {
+      play.stop()
+      projector.hold(@reel.length)
+    }
   }
 }
 
