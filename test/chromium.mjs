@@ -14,7 +14,8 @@ export async function withChromium(work) {
     return
   }
 
-  const server = http.createServer((request, response) => {
+  // The longest link is 24 KB, which is over Node's usual limit.
+  const server = http.createServer({ maxHeaderSize: 64_000 }, (request, response) => {
     const name = request.url.split("?")[0].replace(/\/$/, "/index.html")
     response.setHeader("content-type", name.endsWith(".js") ? "text/javascript" : "text/html")
     fs.readFile(path.join(process.env.SITE, name), (_, body) => response.end(body))

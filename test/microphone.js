@@ -30,6 +30,14 @@
   })
   window.AudioContext = function () { return audio }
 
+  // On a slow device, the page's clock moves on while it hands over each clop.
+  let cueingTime = 0
+  const start = AudioBufferSourceNode.prototype.start
+  AudioBufferSourceNode.prototype.start = function (...times) {
+    start.apply(this, times)
+    now += cueingTime
+  }
+
   function keepRendering() {
     if (rendering) OfflineAudioContext.prototype.resume.call(audio)
     else rendering = audio.startRendering()
@@ -89,6 +97,7 @@
   window.microphone = {
     now: () => now,
     setWakingTime(time) { wakingTime = time },
+    setCueingTime(time) { cueingTime = time },
 
     async wait(time, frameLength = 20) {
       await settle()

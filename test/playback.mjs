@@ -34,4 +34,17 @@ await withChromium(async open => {
     boxes.length == 2 && boxes.map(box => box.x + box.width / 2)
   }`)
   assert.equal(Math.round(second - first), 50)
+
+  // The longest take that a link can hold is reviewed, and every tap in it is cued.
+  const most = Array.from({ length: 4000 }, (_, i) => Math.floor(i * 9.39))
+  const longest = await open(`/?scene=gulch&taps=${most.join("-")}`)
+  const totals = await longest.until(`document.querySelector("#totals")?.textContent`)
+  assert.match(totals, /^88 of 88 footfalls, 3,912 stray clops/)
+  await longest.run(`{
+    window.cued = []
+    AudioBufferSourceNode.prototype.start = when => cued.push(when)
+    document.querySelector(".transport button").click()
+  }`)
+  const cued = await longest.until("cued.length > 0 && cued")
+  assert.deepEqual(cued.map(when => Math.round((when - cued[0]) * 1000)), most)
 })

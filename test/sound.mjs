@@ -20,6 +20,7 @@ await withChromium(async open => {
     await steps({
       wait: (...times) => tab.run(`microphone.wait(${times})`),
       setWakingTime: time => tab.run(`microphone.setWakingTime(${time})`),
+      setCueingTime: time => tab.run(`microphone.setCueingTime(${time})`),
       press: name => key("keyDown", name).then(() => key("keyUp", name)),
       click: label => tab.run(`[...document.querySelectorAll("button")]
         .find(button => (button.ariaLabel ?? button.innerText).includes(${JSON.stringify(label)}))
@@ -93,6 +94,13 @@ await withChromium(async open => {
     await wait(5000)
   })
   assert.deepEqual(overslept.film, [1001, 1650, 2222], "Sound that wakes late joins the film in step.")
+
+  const labored = await listen(take, async ({ click, setCueingTime, wait }) => {
+    await setCueingTime(8)
+    await click("Play")
+    await wait(3000)
+  })
+  assert.deepEqual(labored.film, [203, 537, 1001, 1650, 2222], "Slow cueing doesn't hold the film back.")
 
   // The first clop is in the countdown, and the scene is 31,760 ms long. It runs at just four
   // frames a second, which mustn't move a clop.

@@ -96,14 +96,14 @@ pub action play(from: Int) {
   pause_at(from)
   var woken = await Speaker.wake()
 
-  // Cues on a clock that hasn't started would all be late, so the film rolls in silence until it
-  // has.
+  // Cues on a stopped clock would all be late, so the film rolls in silence until the sound wakes.
   if woken is :timed_out { projector.roll(from) }
   while woken is :timed_out { woken = await Speaker.wake() }
 
-  // The whole track is handed to the audio clock at once, so a slow frame can't disturb it.
-  Speaker.play(@track.cues(projector.time))
+  // The whole track is handed to the audio clock at once, so a slow frame can't disturb it. That
+  // takes a while on a slow device, so the film's clock is set first.
   projector.roll(projector.time, after: speaker.lead_time)
+  Speaker.play(@track.cues(projector.time))
 }
 
 pub fn pause() { seek(projector.time) }
