@@ -14,7 +14,7 @@ pub table Cover | label: Str {
 }
 
 // A line of a script. With a cover, the horse is out of sight for all of those strides.
-pub data Direction { gait: Gait, strides: Int, cover: Cover? = none }
+pub data Direction { gait: Gait, strides: Int, cover: Cover? = none } where strides > 0
 
 pub data Passage { gait: Gait, cover: Cover?, start: Int, end: Int }
 pub data Footfall { at: Int, hooves: List<Hoof>, gait: Gait, is_hidden: Bool }
@@ -24,20 +24,55 @@ pub type Reel {
   pub readonly footfalls: List<Footfall>,
   pub readonly length: Int,
 }
+  // The matching, the strip and the horse's legs all take the footfalls to be in order.
+  claim is_in_order(@footfalls)
+
+  // A tap that's as early or as late as it may be for a footfall is still made during the film.
+  claim every footfall in @footfalls { 120 <= footfall.at <= @length - 120 }
+
+  // Each passage is inside the film, and begins where the one before it ends.
+  claim every passage in @passages { 0 <= passage.start < passage.end <= @length }
+  claim every i in 1..@passages.size { @passages[i - 1].end == @passages[i].start }
+
+  // Each footfall is in a passage, has its gait, and is hidden just when that has scenery.
+  claim every footfall in @footfalls {
+    any passage in @passages { belongs(footfall, passage) }
+  }
 
 pub fn Reel.new(script: [Direction]) -> Reel {
-  var passages = List<Passage>(), start = opening
-  for line in script {
+  // The script is followed, and no footfall is left out.
+  claim result.passages.size == script.size
+  claim every i in 0..script.size { follows(result.passages[i], script[i]) }
+  claim result.footfalls.size == script.sum(line => line.strides * beats_in(line.gait))
+
+  var passages = List<Passage>(), footfalls = List<Footfall>(), start = opening
+  for done, line in script {
+    invariant passages.size == done and (every i in 0..done { follows(passages[i], script[i]) })
+    invariant every i in 1..done { passages[i - 1].end == passages[i].start }
+    invariant start == if done == 0 { opening } else { passages[done - 1].end }
+    invariant every it in passages { opening <= it.start < it.end <= start }
+    invariant footfalls.size == script[..done].sum(it => it.strides * beats_in(it.gait))
+    invariant is_in_order(footfalls) and (every it in footfalls { opening <= it.at < start })
+    invariant every it in footfalls {
+      any home in passages { belongs(it, home) }
+    }
+
     end = start + line.strides * line.gait.stride
-    passages.push(Passage { gait: line.gait, cover: line.cover, start, end })
+    passage = Passage { gait: line.gait, cover: line.cover, start, end }
+    footfalls.append(passage.footfalls())
+    passages.push(passage)
     start = end
   }
 
-  footfalls = passages.flat_map(passage => passage.footfalls())
   Reel { passages, footfalls, length: start + closing }
 }
 
 fn Passage.footfalls(self) -> List<Footfall> {
+  proved require @start < @end
+  claim is_in_order(result)
+  claim every footfall in result { belongs(footfall, self) }
+  claim result.size == (@end - @start) / @gait.stride * beats_in(@gait)
+
   var footfalls = List<Footfall>()
   for stride in 0..(@end - @start) / @gait.stride {
     for beat in @gait.beats() {
@@ -58,7 +93,12 @@ pub fn Passage.label(self) -> Text {
   if @cover is some(cover) { "{@gait.label} behind {cover.label}" } else { @gait.label }
 }
 
-pub fn Reel.footfall_times(self) -> List<Int> { @footfalls.map(footfall => footfall.at) }
+pub fn Reel.footfall_times(self) -> List<Int> {
+  claim result.size == @footfalls.size and result.is_sorted()
+  claim every i in 0..result.size { result[i] == @footfalls[i].at }
+
+  @footfalls.map(footfall => footfall.at)
+}
 
 pub fn Reel.passage_at(self, time: Int) -> Passage? {
   @passages.first_where(passage => passage.start <= time < passage.end)
@@ -75,4 +115,31 @@ fn Reel.sharp_distance(self, time: Int) -> F64 {
     elapsed = time.clamp(passage.start, passage.end) - passage.start
     passage.gait.speed * F64(elapsed) / 1000.0
   })
+}
+
+pub spec fn is_in_order(footfalls: [Footfall]) -> Bool {
+  every later in 0..footfalls.size {
+    every earlier in 0..later { footfalls[earlier].at < footfalls[later].at }
+  }
+}
+
+pub spec fn belongs(footfall: Footfall, passage: Passage) -> Bool {
+  passage.start <= footfall.at < passage.end
+    and footfall.gait == passage.gait
+    and footfall.is_hidden == (passage.cover is not none)
+}
+
+spec fn follows(passage: Passage, line: Direction) -> Bool {
+  passage.gait == line.gait
+    and passage.cover == line.cover
+    and passage.end - passage.start == line.strides * line.gait.stride
+}
+
+spec fn beats_in(gait: Gait) -> Int {
+  match gait {
+    :halt => 0
+    :walk => 4
+    :trot => 2
+    :canter => 3
+  }
 }
