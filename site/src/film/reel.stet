@@ -34,7 +34,8 @@ pub type Reel {
   claim every passage in @passages { 0 <= passage.start < passage.end <= @length }
   claim every i in 1..@passages.size { @passages[i - 1].end == @passages[i].start }
 
-  // Each footfall is in a passage, has its gait, and is hidden just when that has scenery.
+  // Each footfall is in a passage, has its gait, and is hidden just when that has scenery. None is
+  // in a halt.
   claim every footfall in @footfalls {
     any passage in @passages { belongs(footfall, passage) }
   }
@@ -100,6 +101,14 @@ pub fn Reel.footfall_times(self) -> List<Int> {
   @footfalls.map(footfall => footfall.at)
 }
 
+// How many footfalls come before this time.
+pub fn Reel.count_before(self, time: Int) -> Int {
+  claim 0 <= result <= @footfalls.size
+  claim every i in 0..@footfalls.size { (i < result) == (@footfalls[i].at < time) }
+
+  @footfalls.partition_point(footfall => footfall.at < time)
+}
+
 pub fn Reel.passage_at(self, time: Int) -> Passage? {
   @passages.first_where(passage => passage.start <= time < passage.end)
 }
@@ -126,6 +135,7 @@ pub spec fn is_in_order(footfalls: [Footfall]) -> Bool {
 pub spec fn belongs(footfall: Footfall, passage: Passage) -> Bool {
   passage.start <= footfall.at < passage.end
     and footfall.gait == passage.gait
+    and footfall.gait != :halt
     and footfall.is_hidden == (passage.cover is not none)
 }
 

@@ -15,9 +15,35 @@ pub data Note { passage: Passage, tally: Tally, remark: Remark, words: Text }
 pub data Review { tally: Tally, notes: List<Note> }
 
 pub fn review(reel: Reel, track: Track) -> Review {
+  // The take is tallied from its own taps and its reel's footfalls. Each tap is a hit or a stray.
+  claim result.tally.offsets == compare(track.taps, reel.footfall_times()).offsets
+  claim result.tally.hits() + result.tally.strays == track.taps.size
+
+  // Each passage has a note, and between them the notes have each footfall and each stray once.
+  claim result.notes.map(note => note.passage) == reel.passages
+  claim result.notes.flat_map(note => note.tally.offsets) == result.tally.offsets
+  claim if not reel.passages.is_empty() {
+    result.notes.sum(note => note.tally.strays) == result.tally.strays
+  }
+
+  // A passage with a missed footfall or a stray is never praised.
+  claim every note in result.notes {
+    if note.remark.is_praise() { is_flawless(note.tally) }
+  }
+
   sync = compare(track.taps, reel.footfall_times())
   var notes = List<Note>(), said = List<Text>()
   for index in 0..reel.passages.size {
+    invariant notes.flat_map(it => it.tally.offsets)
+      == sync.offsets[
+        ..if index == 0 { 0 } else { reel.count_before(reel.passages[index - 1].end) }
+      ]
+    invariant notes.sum(it => it.tally.strays)
+      == strays_in(reel, track, sync, 0, index, track.taps.size)
+    invariant every it in notes {
+      if it.remark.is_praise() { is_flawless(it.tally) }
+    }
+
     note = note_on(reel, track, sync, index)
     repeats = said.count(words => words == note.words)
     said.push(note.words)
@@ -31,13 +57,20 @@ pub fn review(reel: Reel, track: Track) -> Review {
 }
 
 fn note_on(reel: Reel, track: Track, sync: Sync, index: Int) -> Note {
-  passage = reel.passages[index]
-  var offsets = List<Int?>(), strays: Size = 0, imagined = List<Species>()
-  for i, footfall in reel.footfalls {
-    if passage.start <= footfall.at < passage.end { offsets.push(sync.offsets[i]) }
-  }
+  proved require 0 <= index < reel.passages.size
+  proved require sync.offsets.size == reel.footfalls.size and sync.is_stray.size == track.taps.size
+  claim result.passage == reel.passages[index]
+  claim result.tally.offsets
+    == sync.offsets[reel.count_before(result.passage.start)..reel.count_before(result.passage.end)]
+  claim result.tally.strays == strays_in(reel, track, sync, index, index + 1, track.taps.size)
+  claim if result.remark.is_praise() { is_flawless(result.tally) }
 
+  passage = reel.passages[index]
+  offsets = sync.offsets[reel.count_before(passage.start)..reel.count_before(passage.end)]
+  var strays: Size = 0, imagined = List<Species>()
   for i, tap in track.taps {
+    invariant strays == strays_in(reel, track, sync, index, index + 1, i)
+
     if passage_of_tap(reel, tap) != index { continue }
     if sync.is_stray[i] { strays += 1 }
     if imagine_at(track, tap) is some(dream) { imagined.push(dream.species()) }
@@ -51,6 +84,8 @@ fn note_on(reel: Reel, track: Track, sync: Sync, index: Int) -> Note {
 // A tap that's a little early belongs to the passage that it was meant for. One from before the
 // horse sets off, or after it stops, goes with the first passage or the last.
 fn passage_of_tap(reel: Reel, tap: Int) -> Int {
+  claim 0 <= result < max(reel.passages.size, 1)
+
   reel.passages.find_last_where(passage => passage.start - tolerance <= tap) else 0
 }
 
@@ -87,4 +122,17 @@ pub fn Review.note_at(self, time: Int) -> Note? {
   @notes.first_where(
     note => note.passage.start <= time < max(note.passage.end, note.passage.start + 2200)
   )
+}
+
+spec fn is_flawless(tally: Tally) -> Bool {
+  tally.strays == 0 and tally.offsets.all(offset => offset is not none)
+}
+
+// How many of the first `taps` taps are strays that belong to the passages from `first` up to
+// `end`.
+spec fn strays_in(reel: Reel, track: Track, sync: Sync, first: Int, end: Int, taps: Int) -> Int {
+  range_list(0, taps).count(i => {
+    sync.is_stray.get(i) == some(true)
+      and first <= passage_of_tap(reel, track.taps.get(i) else 0) < end
+  })
 }

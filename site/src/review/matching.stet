@@ -109,7 +109,7 @@ pub spec fn is_allowed(pairs: [Pair], taps: [Int], footfalls: [Int]) -> Bool {
     })
 }
 
-spec fn earned(pairs: [Pair], taps: [Int], footfalls: [Int]) -> Int {
+pub spec fn earned(pairs: [Pair], taps: [Int], footfalls: [Int]) -> Int {
   pairs.sum(pair => worth(taps, footfalls, pair.tap, pair.footfall))
 }
 

@@ -1,5 +1,6 @@
 // How a track lines up with the footfalls, seen from each side.
-import ./matching { match_taps }
+import ./matching { earned, match_taps }
+import ./tally { credit }
 
 // `offsets` has how late each footfall's tap was, or none if it was missed. `is_stray` says of each
 // tap whether it was left without a footfall.
@@ -17,6 +18,10 @@ pub fn compare(taps: [Int], footfalls: [Int]) -> Sync {
     result.offsets[pair.footfall] == some(taps[pair.tap] - footfalls[pair.footfall])
       and not result.is_stray[pair.tap]
   }
+
+  // Nothing else is, so the points that are credited are just those of that matching.
+  claim result.offsets.count(offset => offset is not none) == match_taps(taps, footfalls).size
+  claim result.offsets.sum(credit) == earned(match_taps(taps, footfalls), taps, footfalls)
 
   // A footfall is only credited with a tap that was really made, and was close to it.
   claim every i in 0..footfalls.size {
