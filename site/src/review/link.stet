@@ -8,22 +8,55 @@ const most_taps = 4000
 
 pub data Take { scene: Scene, track: Track }
 
-pub fn Take.query(self) -> Text {
-  "?scene={@scene.name}&taps={@track.taps.map(tap => "{tap}").join("-")}"
-}
+pub fn Take.query(self) -> Text { "?scene={@scene.name}&taps={write_taps(@track.taps)}" }
 
 // Reads the query's two values. A link that's damaged gives none, and not some other take.
 pub fn read_take(scene_name: Str, taps_text: Str) -> Take? {
   scene = try Scene.from_name(scene_name)
-  if taps_text.is_empty() { return Take { scene, track: Track() } }
+  Take { scene, track: Track(try read_taps(taps_text, scene.reel().length)) }
+}
 
-  length = scene.reel().length
+fn write_taps(taps: [Int]) -> Text { taps.map(tap => "{tap}").join("-") }
+
+fn read_taps(text: Str, length: Int) -> List<Int>? {
+  // Whoever wrote the link, its taps are ones that could be screened.
+  claim if result is some(found) { fits_link(found, length) }
+  claim if result is some(found) { text.is_empty() and found.is_empty() or spells(text, found) }
+  claim if text.is_empty() { result is some([]) }
+  claim every sent: List<Int> {
+    if fits_link(sent, length) and spells(text, sent) { result == some(sent) }
+  }
+
   var taps = List<Int>()
-  for part in taps_text.split('-') {
+  if text.is_empty() { return taps }
+  for part in text.split('-') {
     tap = try part.parse_digits(10)
     if tap > length or taps.size == most_taps { return none }
     taps.push(tap)
   }
 
-  if taps.is_sorted() { Take { scene, track: Track(taps) } } else { none }
+  if taps.is_sorted() { taps } else { none }
+}
+
+// The taps that are written in a link are read back, each at the same millisecond.
+pub proof fn link_keeps_taps(taps: [Int], length: Int) {
+  require fits_link(taps, length)
+  claim read_taps(write_taps(taps), length) is some(found) and found == taps
+
+  if not taps.is_empty() { written_taps_spell(taps) }
+}
+
+proof fn written_taps_spell(taps: [Int]) {
+  require not taps.is_empty() and taps.all(tap => tap >= 0)
+  claim spells(write_taps(taps), taps)
+}
+
+spec fn spells(text: Str, taps: [Int]) -> Bool {
+  parts = text.bytes.parts('-')
+  parts.size == taps.size
+    and (every i in 0..taps.size { parts[i].parse_digits(10) == some(taps[i]) })
+}
+
+spec fn fits_link(taps: [Int], length: Int) -> Bool {
+  taps.size <= 4000 and taps.is_sorted() and taps.all(tap => 0 <= tap <= length)
 }

@@ -18,3 +18,9 @@ test "a link can have 4000 taps and no more" {
   expect read_take("gulch", List.filled(4000, "7").join("-"))?.track.taps.size == 4000
   expect read_take("gulch", List.filled(4001, "7").join("-")) is none
 }
+
+test "a link can have a tap at either end of its own scene, and none past the end" {
+  (name, length) = each(("stranger", 31_760), ("gulch", 37_560), ("express", 32_900))
+  expect read_take(name, "0-{length}")?.track.taps == [0, length]
+  expect read_take(name, "0-{length + 1}") is none
+}
