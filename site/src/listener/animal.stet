@@ -7,13 +7,29 @@ const shortest_gap = 40
 
 // `gaps` has the time from each beat of the animal's stride to the next. `legs` has the beat that
 // each leg lands on. They're listed from the tail forward, with each near leg before its far one.
-pub data Build { species: Species, gaps: List<Int>, legs: List<Int>, sore_leg: Int? = none }
+pub type Build {
+  pub readonly species: Species,
+  pub readonly gaps: List<Int>,
+  pub readonly legs: List<Int>,
+  pub readonly sore_leg: Int? = none,
+}
+  // Every beat takes some time and has a leg to land on it, and every leg has a beat.
+  claim every gap in @gaps { gap > 0 }
+  claim every beat in 0..@gaps.size { @legs.has(beat) }
+  claim every beat in @legs { 0 <= beat < @gaps.size }
+  claim if @sore_leg is some(leg) { 0 <= leg < @legs.size }
 
 // An animal in mid-stride. Its latest step was on `beat`, and landed at the time `landed`.
-pub data Animal { build: Build, beat: Int, landed: Int, steps: Int }
+pub type Animal {
+  pub readonly build: Build,
+  pub readonly beat: Int,
+  pub readonly landed: Int,
+  pub readonly steps: Int,
+}
+  claim 0 <= @beat < @build.gaps.size
 
 // `taps` are all of this animal's steps. The rhythm was heard `taps_ago` before the latest one.
-pub fn Animal.new(rhythm: Rhythm, taps: [Int], taps_ago: Int) -> Animal {
+pub fn Animal.new(rhythm: Rhythm, taps: [Int], taps_ago: Size) -> Animal {
   match rhythm {
     :even(gap) => even_build(gap).stepping(taps, taps.size - 1)
     :uneven(cycle) => uneven_build(cycle.gaps).stepping(taps, cycle.beat + taps_ago)
@@ -31,7 +47,7 @@ pub fn Animal.drunk(taps: [Int]) -> Animal {
   rippling(:drunk, [300, 300, 300, 300]).stepping(taps, taps.size - 1)
 }
 
-fn Build.stepping(self, taps: [Int], beats_taken: Int) -> Animal {
+fn Build.stepping(self, taps: [Int], beats_taken: Size) -> Animal {
   Animal {
     build: self,
     beat: beats_taken % @gaps.size,
@@ -71,12 +87,23 @@ fn uneven_build(heard: [Int]) -> Build {
 
 // A leg for each beat. The steps run up the near side and then up the far side, as in a walk.
 fn rippling(species: Species, gaps: [Int]) -> Build {
+  proved require gaps.all(gap => gap > 0)
+  claim result.legs.size == gaps.size
+
   near_legs = gaps.size.ceil_div(2)
-  Build { species, gaps, legs: List.filled_by(gaps.size, leg => leg / 2 + leg % 2 * near_legs) }
+  legs = List.filled_by(gaps.size, leg => leg / 2 + leg % 2 * near_legs)
+  prove every beat in 0..gaps.size { legs.has(beat) } by {
+    prove legs[if beat < near_legs { 2 * beat } else { 2 * (beat - near_legs) + 1 }] == beat
+  }
+
+  Build { species, gaps, legs }
 }
 
 // A horse hurries off a sore foot, so that's the one that lands before the shortest gap.
 fn limping(gaps: [Int], legs: [Int]) -> Build {
+  proved require gaps.all(gap => gap > 0) and legs.all(beat => 0 <= beat < gaps.size)
+  proved require every beat in 0..gaps.size { legs.has(beat) }
+
   hurried = gaps.find_min_by(gap => gap) else panic("a cycle has gaps")
   Build { species: :limper, gaps, legs, sore_leg: legs.find_last(hurried) }
 }

@@ -12,6 +12,10 @@ pub data Daydream { horse: Animal, second_horse: Animal? = none }
 
 // What the listener has in mind when the film reaches `time`.
 pub fn imagine_at(track: Track, time: Int) -> Daydream? {
+  // There's an animal from the first tap on, and each tap so far is one step of one horse.
+  claim (result is none) == track.taps.all(tap => tap > time)
+  claim if result is some(dream) { steps_in(dream) == track.taps.count(tap => tap <= time) }
+
   imagine(track.taps[..track.count_by(time)])
 }
 
@@ -22,6 +26,14 @@ pub proof fn only_past_taps_matter(a: Track, a_time: Int, b: Track, b_time: Int)
 }
 
 pub fn imagine(taps: [Int]) -> Daydream? {
+  claim (result is none) == taps.is_empty()
+  claim if result is some(dream) { steps_in(dream) == taps.size }
+
+  // The latest tap is always a hoof landing.
+  claim if result is some(dream) {
+    dream.horse.landed == taps.last() or dream.second_horse?.landed == taps.last()
+  }
+
   if taps.is_empty() { return none }
   echoes = find_echoes(taps)
   for taps_ago in 0..min(patience, taps.size) {
@@ -37,8 +49,15 @@ pub fn imagine(taps: [Int]) -> Daydream? {
 fn sounds_doubled(echoes: [Bool]) -> Bool { echoes.last_items(9).count(is_echo => is_echo) >= 4 }
 
 fn two_horses(taps: [Int], echoes: [Bool]) -> Daydream {
+  claim steps_in(result) == taps.size
+  claim result.horse.landed == taps.last() or result.second_horse?.landed == taps.last()
+
   var first = List<Int>(), second = List<Int>()
   for i, tap in taps {
+    // Each tap goes to one horse or the other.
+    invariant first.size + second.size == i
+    invariant i == 0 or first.last() == taps[i - 1] or second.last() == taps[i - 1]
+
     if echoes[i] { second.push(tap) } else { first.push(tap) }
   }
 
@@ -46,6 +65,8 @@ fn two_horses(taps: [Int], echoes: [Bool]) -> Daydream {
 }
 
 fn one_horse(taps: [Int]) -> Animal {
+  claim result.steps == taps.size and result.landed == taps.last()
+
   for taps_ago in 0..min(patience, taps.size) {
     if find_rhythm(taps[..taps.size - taps_ago]) is some(rhythm) {
       return Animal(rhythm, taps, taps_ago)
@@ -63,3 +84,5 @@ pub fn Daydream.caption(self) -> Text {
   if @species() == :spare_legs { return "A horse with {@horse.build.legs.size} legs" }
   @species().label
 }
+
+spec fn steps_in(dream: Daydream) -> Int { dream.horse.steps + (dream.second_horse?.steps else 0) }

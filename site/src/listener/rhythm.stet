@@ -12,7 +12,7 @@ const taps_needed = 2 * longest_cycle + 1
 pub const longest_echo = 110
 
 // The gap after each beat, with the longest last, and the beat that the latest tap fell on.
-pub data Cycle { gaps: List<Int>, beat: Int }
+pub data Cycle { gaps: List<Int>, beat: Int } where 0 <= beat < gaps.size
 pub type Rhythm = even(gap: Int) | uneven(Cycle)
 
 pub fn find_rhythm(taps: [Int]) -> Rhythm? {
