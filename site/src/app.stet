@@ -12,6 +12,9 @@ import ./sound/speaker { Speaker, WebSpeaker }
 
 with Speaker = WebSpeaker {}
 
+// Only one action starts a track, so that stopping that one is enough to keep the speaker quiet.
+claim never uses Speaker.play except [studio.play]
+
 task open_studio {
   projector.roll(0)
   await sharing.open_link()

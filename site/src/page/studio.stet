@@ -93,6 +93,10 @@ fn begin(next: Phase, from: Int = 0) {
 pub action play(from: Int) {
   restart if running
 
+  // A track is never played over the last one, or handed to an audio clock that's still waking.
+  claim before Speaker.play(_) { Speaker.hush called }
+  claim before Speaker.play(_) { last Speaker.wake returned answer and answer is not :timed_out }
+
   pause_at(from)
   var woken = await Speaker.wake()
 
