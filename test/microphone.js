@@ -17,7 +17,10 @@
   window.setTimeout = (callback, delay = 0) => addTimer(now + delay, callback)
   window.requestAnimationFrame = callback => addTimer(now + 1, () => callback(now))
   window.clearTimeout = window.cancelAnimationFrame = id => timers.delete(id)
-  Object.defineProperty(Event.prototype, "timeStamp", { get: () => now })
+
+  // A busy page gets an event some time after it was made.
+  let eventAge = 0
+  Object.defineProperty(Event.prototype, "timeStamp", { get: () => now - eventAge })
 
   // As in a strict browser, the audio clock stands still until the page has asked it to resume.
   const audio = new OfflineAudioContext(1, longestRecording * samplesPerMs, samplesPerMs * 1000)
@@ -57,15 +60,19 @@
     return -5 * parseFloat(transform.split("(")[1])
   }
 
-  async function runFrame(frameLength) {
+  async function pass(time) {
     if (awakeSince !== undefined) {
       // Chromium rounds this up to a whole block, so aim just short of the one that's wanted.
-      const stopped = audio.suspend((now + frameLength - awakeSince - 0.01) / 1000)
+      const stopped = audio.suspend((now + time - awakeSince - 0.01) / 1000)
       keepRendering()
       await stopped
     }
 
-    now += frameLength
+    now += time
+  }
+
+  async function runFrame(frameLength) {
+    await pass(frameLength)
     for (const [id, { due, callback }] of [...timers]) {
       if (due > now || !timers.delete(id)) continue
       callback()
@@ -97,8 +104,10 @@
   window.microphone = {
     now: () => now,
     setWakingTime(time) { wakingTime = time },
+    setEventAge(time) { eventAge = time },
     setCueingTime(time) { cueingTime = time },
 
+    waitWithoutFrames: pass,
     async wait(time, frameLength = 20) {
       await settle()
       for (const end = now + time; now < end;) await runFrame(Math.min(frameLength, end - now))

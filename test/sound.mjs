@@ -16,12 +16,17 @@ await withChromium(async open => {
     await tab.until(`microphone.wait(20).then(() => !!document.querySelector(".strip"))`)
     await tab.run("microphone.wait(100)")
     const start = await tab.run("microphone.now()")
-    const key = (type, key) => tab.send("Input.dispatchKeyEvent", { type, key })
+    const key = (type, key, code) => tab.send("Input.dispatchKeyEvent", { type, key, code })
     await steps({
       wait: (...times) => tab.run(`microphone.wait(${times})`),
+      waitWithoutFrames: time => tab.run(`microphone.waitWithoutFrames(${time})`),
       setWakingTime: time => tab.run(`microphone.setWakingTime(${time})`),
       setCueingTime: time => tab.run(`microphone.setCueingTime(${time})`),
-      press: name => key("keyDown", name).then(() => key("keyUp", name)),
+      setEventAge: time => tab.run(`microphone.setEventAge(${time})`),
+      press: (name, code) => key("keyDown", name, code).then(() => key("keyUp", name, code)),
+      touch: () => tab.run(`for (const type of ["pointerdown", "pointerup"]) {
+        shells.dispatchEvent(new PointerEvent(type, { pointerType: "touch", bubbles: true }))
+      }`),
       click: label => tab.run(`[...document.querySelectorAll("button")]
         .find(button => (button.ariaLabel ?? button.innerText).includes(${JSON.stringify(label)}))
         .click()`),
@@ -36,13 +41,16 @@ await withChromium(async open => {
     return { times: sounds.map(({ time }) => time - start), film: sounds.map(({ film }) => film) }
   }
 
-  const pressed = await listen("/", async ({ press, wait }) => {
-    for (const key of ["f", "j", " ", "Enter", "f"]) {
-      await press(key)
+  const pressed = await listen("/", async ({ press, touch, wait }) => {
+    // The last two are where F and J would be on a Russian keyboard.
+    for (const key of [["f"], ["j"], [" "], ["Enter"], ["а", "KeyF"], ["о", "KeyJ"]]) {
+      await press(...key)
       await wait(300)
     }
+    await touch()
+    await wait(300)
   })
-  assert.deepEqual(pressed.times, [0, 300, 600, 900, 1200], "Each press is one clop, at once.")
+  assert.deepEqual(pressed.times, [0, 300, 600, 900, 1200, 1500, 1800], "Each press is one clop, at once.")
 
   const played = await listen(take, async ({ click, wait }) => {
     await click("Play")
@@ -103,15 +111,22 @@ await withChromium(async open => {
   assert.deepEqual(labored.film, [203, 537, 1001, 1650, 2222], "Slow cueing doesn't hold the film back.")
 
   // The first clop is in the countdown, and the scene is 31,760 ms long. It runs at just four
-  // frames a second, which mustn't move a clop.
-  const recorded = await listen("/", async ({ click, press, wait }) => {
+  // frames a second, which mustn't move a clop. Two of the presses reach the page late.
+  const recorded = await listen("/", async ({ click, press, setEventAge, touch, wait, waitWithoutFrames }) => {
     await click("Record The Stranger")
-    for (const gap of [2000, 2200, 460, 14_540, 15_000]) {
+    const f = () => press("f")
+    for (const [gap, age, strike] of [[2000, 0, f], [2200, 0, f], [15_000, 30.4, f], [15_000, 30.6, touch]]) {
       await wait(gap, 252)
-      await press("f")
+      await setEventAge(age)
+      await strike()
     }
+
+    // This one is 4 ms after the film's end, though no frame has shown that yet.
+    await waitWithoutFrames(564)
+    await setEventAge(0)
+    await f()
     await wait(33_000, 252)
   })
-  const made = [1200, 1660, 16_200, 31_200]
-  assert.deepEqual(recorded.film, [-1000, ...made, ...made], "A take is heard again as it was made.")
+  assert.deepEqual(recorded.times.slice(0, 5), [2000, 4200, 19_200, 34_200, 34_764], "Each press is heard.")
+  assert.deepEqual(recorded.film.slice(5), [1200, 16_170, 31_169], "It's heard again as it was made.")
 })

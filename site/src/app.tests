@@ -25,9 +25,18 @@ test "a held key is one clop, and a browser's shortcut or a right click is none"
   tab.key_down("f")
   tab.key_repeat("f")
   tab.key_up("f")
-  tab.press("ctrl+f")
+  for key in ["ctrl+f", "meta+f", "alt+f"] { tab.press(key) }
   tab.right_click("Clop")
   expect Speaker.clop.calls.size == 1
+}
+
+test "the sound is woken again when a finger lifts, which is when a phone first allows it" {
+  tab = open_tab("/")
+  tab.hover("Clop")
+  tab.pointer_down()
+  wakes = Speaker.wake.calls.size
+  tab.pointer_up()
+  expect Speaker.wake.calls.size == wakes + 1 and Speaker.clop.calls.size == 1
 }
 
 test "two fingers that are down together make two clops" {

@@ -29,6 +29,29 @@ test "playback has each tap at the millisecond it was made, and none from the co
   expect playbacks() == [[1203, 1237, 1237, 9001, 31_700]]
 }
 
+test "a take keeps the taps in its first and last milliseconds, and none from just before" {
+  record_take(open_page(), [-1, 0, 31_759])
+  expect Speaker.clop.calls.size == 3 and playbacks() == [[0, 31_759]]
+}
+
+test "a tap that's nearly on a footfall isn't moved onto it, whatever it's made with" {
+  tab = open_page()
+  tab.click("Record The Stranger")
+  wait(3s)
+
+  // The footfalls are at 1200, 1650, 2100 and 2550.
+  wait(1201ms)
+  tab.press("j")
+  wait(448ms)
+  tab.press("space")
+  wait(453ms)
+  tab.click("Clop")
+  wait(446ms)
+  tab.press("enter")
+  wait(30s)
+  expect playbacks() == [[1201, 1649, 2102, 2548]]
+}
+
 test "the screening shows each creature when its taps sound, and stops at the end" {
   tab = open_page()
   record_take(tab, [5000, 5300, 5600, 5900, 6200])
