@@ -48,3 +48,34 @@ test "a second horse's hoof lands on its own tap" {
   expect paused_at(3820, taps).count(css(".screen .gray .impact")) == 0
   expect paused_at(3860, taps).count(css(".screen .gray .impact")) == 1
 }
+
+// The puff of dust at a hoof is drawn at full strength only at the instant that it lands.
+fn landings(tab: BrowserTab, picture: Str) -> Int {
+  tab.count(css("{picture} .impact[opacity='1']"))
+}
+
+test "the film's hooves are drawn landing at the very time that a tap is judged against" {
+  (footfall, hooves) = each((2100, 1), (10_500, 2), (21_180, 1))
+  expect [-20, 0, 20].map(off => landings(paused_at(footfall + off, ""), ".star")) == [0, hooves, 0]
+}
+
+test "the creature's hooves are drawn landing at the very time of a tap" {
+  taps = "2000-2300-2600-2900-3200-3500"
+  expect [3480, 3500, 3520].map(time => landings(paused_at(time, taps), ".screen .creature"))
+    == [0, 2, 0]
+}
+
+test "the strip's marks stay with their own footfalls and taps, late in a take" {
+  // The first three taps are out of sight. The trot has footfalls at 12,000, 12,300 and 12,600.
+  tab = paused_at(12_720, "1200-1400-1650-12000-12150-12330")
+  expect [".hit", ".tap", ".stray"].map(mark => tab.count(css(mark))) == [2, 2, 1]
+  expect tab.count(css("g[transform^='translate(2400'] > .hit")) == 1
+  expect tab.attribute(css("g[transform^='translate(2460'] > .link"), "d") == "M 0 4 L 6 20"
+  expect tab.attribute(css(".stray"), "d")?.starts_with("M 2426 ") == true
+
+  // A footfall isn't missed while a tap could still count for it.
+  last_missed = css("g[transform^='translate(2520'] > .missed")
+  expect tab.count(last_missed) == 0
+  tab.type("Position in the film", "12740")
+  expect tab.count(last_missed) == 1
+}

@@ -117,6 +117,8 @@ test "the strip hides the footfalls behind the barn until the horse is out again
   wait(19_250ms)
   expect text_of(tab, "#on-film") == "Trot behind the barn"
   expect tab.count(css(".horseshoe")) == 20 and tab.is_visible("Keep going!")
+  wait(1250ms)
+  expect tab.count(css(".horseshoe")) == 29 and tab.is_visible("the barn")
 }
 
 test "hiding the tab drops a take, and pauses a screening" {
