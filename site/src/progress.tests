@@ -43,6 +43,23 @@ test "a worse take doesn't replace the best score" {
   expect tab.texts(css(".scene")) == ["The Stranger Best 10%", "Dry Gulch", "The Night Express"]
 }
 
+test "each scene keeps its own best score, which a better take replaces" {
+  tab = open_page()
+  record_take(tab, [])
+  tab.click("Rehearse")
+  tab.click("Record The Night Express")
+
+  // Three of the 105 footfalls, dead on.
+  play(tab, [4200, 190, 190], 1)
+  wait(33s)
+  tab.click("Rehearse")
+  record_take(tab, [1200])
+  tab.click("Rehearse")
+  tab.reload()
+  expect tab.texts(css(".scene"))
+    == ["The Stranger Best 1%", "Dry Gulch", "The Night Express Best 2%"]
+}
+
 test "watching someone else's take earns nothing" {
   tab = open_page()
   tab.click("Watch a professional")

@@ -22,6 +22,16 @@ test "a copied link plays the same take, with the same timing and the same notes
   expect Speaker.play.calls[1].args.cues.map(cue => cue.delay) == [1203, 1237, 9001]
 }
 
+test "a link names the scene that was recorded" {
+  tab = open_page()
+  tab.click("Record Dry Gulch")
+  wait(4500ms)
+  tab.press("f")
+  wait(37s)
+  tab.click("Copy link")
+  expect tab.copied()?.ends_with("/?scene=gulch&taps=1500") == true
+}
+
 test "the same taps give the same creature, whichever scene they're played over" {
   tab = open_page("/?scene={each("stranger", "gulch", "express")}&taps=2000-2200-2400-2600-2800")
   tab.type("Position in the film", "2800")

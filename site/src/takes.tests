@@ -78,6 +78,15 @@ test "pausing silences the track, and playing from the middle keeps its timing" 
   expect playbacks().last() == [1, 37, 11_000]
 }
 
+test "holding P down pauses just once" {
+  tab = open_page()
+  record_take(tab, [1203])
+  tab.key_down("p")
+  tab.key_repeat("p")
+  tab.key_up("p")
+  expect tab.is_visible("Play") and playbacks().size == 1
+}
+
 test "keys pressed during a screening make no sound, and don't change the take" {
   tab = open_page()
   record_take(tab, [1203])

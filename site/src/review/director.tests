@@ -30,6 +30,7 @@ test "each fault gets its own note" {
   expect trot_remark(taps.map(tap => tap + 41)) == :late
   expect trot_remark(taps.map(tap => tap + 40)) == :good
   expect trot_remark(taps.map(tap => tap - 41)) == :early
+  expect trot_remark(taps.map(tap => tap - 40)) == :good
   expect trot_remark(taps.map(tap => tap + 150)) == :out_of_step
   expect trot_remark(taps.filter(tap => tap != 12_000)) == :ragged
   expect trot_remark(taps.filter(tap => tap < 10_200 or tap % 600 == 0)) == :too_few
@@ -39,10 +40,42 @@ test "each fault gets its own note" {
     == :imagined(:limper)
 }
 
+// The trot's footfalls, with each of the last `count` moved by `shift`, or else left out.
+fn spoiled_trot(count: Int, shift: Int?) -> List<Int> {
+  perfect(:stranger).filter_map(tap => {
+    if 15_000 - 300 * count <= tap < 15_000 { shift.map(late => tap + late) } else { some(tap) }
+  })
+}
+
+test "three quarters of a passage's footfalls are enough to be only ragged" {
+  expect [4, 5].map(count => trot_remark(spoiled_trot(count, none))) == [:ragged, :too_few]
+  expect [4, 5].map(count => trot_remark(spoiled_trot(count, -150))) == [:ragged, :out_of_step]
+}
+
+test "a passage with every footfall hit needs 80% to be praised" {
+  passage = Passage { gait: :trot, cover: none, start: 0, end: 600 }
+  expect [48, 49].map(off => remark_on(passage, Tally { offsets: [off, -off], strays: 0 }, none))
+    == [:good, :ragged]
+}
+
+test "a strange creature is mentioned if it's there for half of a passage's taps" {
+  expect oddity([:walker, :limper, :walker, :limper]) == some(:limper)
+  expect oddity([:walker, :limper, :walker, :limper, :giant]) is none
+  expect oddity([]) is none
+}
+
+test "a note stays up for its passage, and for at least 2.2 s" {
+  // The rock hides the horse from 25,860 to 26,640.
+  reviewed = review(Scene.stranger.reel(), Track())
+  expect [1199, 25_859, 25_860, 28_059, 28_060].map(time => reviewed.note_at(time)?.passage.start)
+    == [none, 20_400, 25_860, 25_860, 26_640]
+}
+
 test "a clop during a halt is noted, but an early first step isn't" {
   // The horse halts from 6 s to 8 s.
   expect remarks_on(:gulch, perfect(:gulch) + [7000])[1] == :fidgeted
   expect remarks_on(:gulch, perfect(:gulch).map(tap => tap - 120))[1] == :kept_still
+  expect remarks_on(:gulch, perfect(:gulch) + [7879])[1] == :fidgeted
 }
 
 test "drumming as fast as possible hits everything, and scores little" {
