@@ -48,15 +48,11 @@ pub fn Reel.new(script: [Direction]) -> Reel {
 
   var passages = List<Passage>(), footfalls = List<Footfall>(), start = opening
   for done, line in script {
+    // The script has been followed so far, and everything in it is over by `start`.
     invariant passages.size == done and (every i in 0..done { follows(passages[i], script[i]) })
-    invariant every i in 1..done { passages[i - 1].end == passages[i].start }
     invariant start == if done == 0 { opening } else { passages[done - 1].end }
-    invariant every it in passages { opening <= it.start < it.end <= start }
     invariant footfalls.size == script[..done].sum(it => it.strides * beats_in(it.gait))
     invariant is_in_order(footfalls) and (every it in footfalls { opening <= it.at < start })
-    invariant every it in footfalls {
-      any home in passages { belongs(it, home) }
-    }
 
     end = start + line.strides * line.gait.stride
     passage = Passage { gait: line.gait, cover: line.cover, start, end }

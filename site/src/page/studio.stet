@@ -95,7 +95,9 @@ pub action play(from: Int) {
 
   // A track is never played over the last one, or handed to an audio clock that's still waking.
   claim before Speaker.play(_) { Speaker.hush called }
-  claim before Speaker.play(_) { last Speaker.wake returned answer and answer is not :timed_out }
+  claim before Speaker.play(_) {
+    last Speaker.wake returned answer and answer is not :timed_out
+  }
 
   pause_at(from)
   var woken = await Speaker.wake()

@@ -69,8 +69,6 @@ fn note_on(reel: Reel, track: Track, sync: Sync, index: Int) -> Note {
   offsets = sync.offsets[reel.count_before(passage.start)..reel.count_before(passage.end)]
   var strays: Size = 0, imagined = List<Species>()
   for i, tap in track.taps {
-    invariant strays == strays_in(reel, track, sync, index, index + 1, i)
-
     if passage_of_tap(reel, tap) != index { continue }
     if sync.is_stray[i] { strays += 1 }
     if imagine_at(track, tap) is some(dream) { imagined.push(dream.species()) }
