@@ -67,7 +67,7 @@ test "the creature's hooves are drawn landing at the very time of a tap" {
 
 test "the strip's marks stay with their own footfalls and taps, late in a take" {
   // The first three taps are out of sight. The trot has footfalls at 12,000, 12,300 and 12,600.
-  tab = paused_at(12_720, "1200-1400-1650-12000-12150-12330")
+  tab = paused_at(12_720, "1200-1650-2100-12000-12150-12330")
   expect [".hit", ".tap", ".stray"].map(mark => tab.count(css(mark))) == [2, 2, 1]
   expect tab.count(css("g[transform^='translate(2400'] > .hit")) == 1
   expect tab.attribute(css("g[transform^='translate(2460'] > .link"), "d") == "M 0 4 L 6 20"
