@@ -54,6 +54,18 @@ test "a damaged link says so, and opens the rehearsal" {
   expect tab.is_visible("First, rehearse")
 }
 
+test "a link that has lost its last tap isn't screened as a worse take" {
+  tab = open_page()
+  record_take(tab, [1200, 1650, 2100])
+  tab.click("Copy link")
+  (kept, _) = (tab.copied() else "").cut_text("-2100")
+  (_, query) = kept.cut('?')
+
+  friend = open_page("/?{query else ""}")
+  expect not friend.is_visible("A friend's take of The Stranger")
+  expect friend.is_visible("That link is damaged, so its take can't be shown.")
+}
+
 test "the professional hits every footfall" {
   tab = open_page()
   tab.click("Watch a professional")
