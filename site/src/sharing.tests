@@ -1,7 +1,10 @@
 // Screening other people's takes.
 import test_tabs { css, wait }
+import ./film/scenes { Scene }
 import ./helpers { SilentSpeaker, open_page, record_take, text_of }
+import ./review/link { Take }
 import ./sound/speaker { Speaker }
+import ./track { Track }
 
 with test_tabs, Speaker = SilentSpeaker {}
 
@@ -64,6 +67,17 @@ test "a link that has lost its last tap isn't screened as a worse take" {
   friend = open_page("/?{query else ""}")
   expect not friend.is_visible("A friend's take of The Stranger")
   expect friend.is_visible("That link is damaged, so its take can't be shown.")
+}
+
+test "wherever a link is cut, only the whole of it is screened" {
+  scene = Scene.all[each(0..Scene.all.size)]
+  takes: List<List<Int>> = [[5, 1650, 21_000], [1200], []]
+  query = Take { scene, track: Track(takes[each(0..takes.size)]) }.query()
+  tab = open_page()
+  for kept in 0..=query.size {
+    tab.visit("/{query.first_bytes(kept)}")
+    expect tab.is_visible("A friend's take of {scene.title}") == (kept == query.size)
+  }
 }
 
 test "the professional hits every footfall" {
