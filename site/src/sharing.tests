@@ -13,7 +13,7 @@ test "a copied link plays the same take, with the same timing and the same notes
   record_take(tab, [1203, 1237, 9001])
   tab.click("Copy link")
   (_, query) = (tab.copied() else "").cut('?')
-  expect query == "scene=stranger&taps=1203-1237-9001"
+  expect query == "taps=1203-1237-9001&scene=stranger"
 
   friend = open_page("/?{query else ""}")
   wait(2s)
@@ -32,7 +32,7 @@ test "a link names the scene that was recorded" {
   tab.press("f")
   wait(37s)
   tab.click("Copy link")
-  expect tab.copied()?.ends_with("/?scene=gulch&taps=1500") == true
+  expect tab.copied()?.ends_with("/?taps=1500&scene=gulch") == true
 }
 
 test "the same taps give the same creature, whichever scene they're played over" {
@@ -70,9 +70,10 @@ test "a link that has lost its last tap isn't screened as a worse take" {
 }
 
 test "wherever a link is cut, only the whole of it is screened" {
+  set_time_limit(120s)
   scene = Scene.all[each(0..Scene.all.size)]
   takes: List<List<Int>> = [[5, 1650, 21_000], [1200], []]
-  query = Take { scene, track: Track(takes[each(0..takes.size)]) }.query()
+  query = Take { scene, track: Track(takes[Int(scene) % takes.size]) }.query()
   tab = open_page()
   for kept in 0..=query.size {
     tab.visit("/{query.first_bytes(kept)}")

@@ -17,8 +17,10 @@ pub action copy_link() {
 }
 
 pub fn open_link() {
-  scene_name = router.query("scene") else return
-  if router.query("taps") is some(taps) and read_take(scene_name, taps) is some(sent) {
+  scene = router.query("scene")
+  taps = router.query("taps")
+  if scene is none and taps is none { return }
+  if scene is some(name) and taps is some(text) and read_take(name, text) is some(sent) {
     // It waits for Play, since a browser allows no sound before a press.
     studio.screen(sent, :friend)
     await until studio.phase != :screening

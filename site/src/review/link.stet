@@ -8,9 +8,10 @@ const most_taps = 4000
 
 pub data Take { scene: Scene, track: Track }
 
-pub fn Take.query(self) -> Text { "?scene={@scene.name}&taps={write_taps(@track.taps)}" }
+// The scene goes last, so that a link that's cut short loses it and can't pass for a shorter take.
+pub fn Take.query(self) -> Text { "?taps={write_taps(@track.taps)}&scene={@scene.name}" }
 
-// Reads the query's two values. A link that's damaged gives none, and not some other take.
+// Reads the query's two values, or gives none if they aren't a take that could have been recorded.
 pub fn read_take(scene_name: Str, taps_text: Str) -> Take? {
   scene = try Scene.from_name(scene_name)
   Take { scene, track: Track(try read_taps(taps_text, scene.reel().length)) }

@@ -1,7 +1,7 @@
 test "a link keeps every tap's time" (times: List<u16>) {
   sent = Take { scene: :gulch, track: Track(times.map(time => Int(time) % 37_000)) }
-  taps_text =
-    sent.query().strip_prefix("?scene=gulch&taps=") else panic("the query has another form")
+  taps_text = sent.query().strip_prefix("?taps=")?.strip_suffix("&scene=gulch")
+    else panic("the query has another form")
   expect read_take("gulch", taps_text) == sent
 }
 
