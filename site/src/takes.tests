@@ -146,6 +146,20 @@ test "hiding the tab drops a take, and pauses a screening" {
   expect tab.is_visible("Play") and text_of(tab, "#timecode") == "0:00 / 0:31"
 }
 
+test "the notice of a dropped take is gone by the next take, and doesn't come back" {
+  notice = "Cut! You left the stage, so that take was dropped."
+  tab = open_page()
+  tab.click("Record The Stranger")
+  tab.hide()
+  tab.show()
+  expect tab.is_visible(notice)
+  tab.click("Record The Stranger")
+  wait(4s)
+  expect not tab.is_visible(notice)
+  wait(32s)
+  expect tab.is_visible("Your take of The Stranger") and not tab.is_visible(notice)
+}
+
 test "a clop in the countdown moves a shell, though the listener doesn't hear it" {
   tab = open_page()
   tab.click("Record The Stranger")
