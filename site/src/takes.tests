@@ -160,6 +160,36 @@ test "the notice of a dropped take is gone by the next take, and doesn't come ba
   expect tab.is_visible("Your take of The Stranger") and not tab.is_visible(notice)
 }
 
+test "no notice is up during a take, where it could lie over the shells" {
+  cause = each("dropped take", "copied link", "damaged link", "full storage")
+  tab = open_page(if cause == "damaged link" { "/?scene=sequel" } else { "/" })
+  notice = match cause {
+    "dropped take" => {
+      tab.click("Record The Stranger")
+      tab.hide()
+      tab.show()
+      "that take was dropped"
+    }
+    "copied link" => {
+      record_take(tab, [])
+      tab.click("Copy link")
+      tab.press("escape")
+      "The link is copied"
+    }
+    "full storage" => {
+      tab.set_storage_full(true)
+      play(tab, [300], 5)
+      "couldn't be saved"
+    }
+    else => "That link is damaged"
+  }
+
+  expect tab.screen().contains(notice)
+  tab.click("Record The Stranger")
+  wait(3500ms)
+  expect tab.is_visible("Recording") and not tab.screen().contains(notice)
+}
+
 test "a clop in the countdown moves a shell, though the listener doesn't hear it" {
   tab = open_page()
   tab.click("Record The Stranger")
