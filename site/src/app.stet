@@ -34,6 +34,7 @@ view Page() {
       <Desk/>
     }
     <Menagerie/>
-    <toasts.ToastList/>
+    // On a small screen, a toast lies over the shells and catches the clops.
+    if studio.phase != :recording { <toasts.ToastList/> }
   </main>
 }

@@ -60,6 +60,18 @@ test "each scene keeps its own best score, which a better take replaces" {
     == ["The Stranger Best 1%", "Dry Gulch", "The Night Express Best 2%"]
 }
 
+test "a save that fails during a take is reported once the take is over" {
+  notice = "Your finds and scores couldn't be saved on this device."
+  tab = open_page()
+  tab.set_storage_full(true)
+  tab.click("Record The Stranger")
+  wait(3s)
+  play(tab, [300], 5)
+  expect text_of(tab, ".finds") == "1 of 12 found" and not tab.is_visible(notice)
+  wait(31s)
+  expect tab.is_visible("Your take of The Stranger") and tab.is_visible(notice)
+}
+
 test "watching someone else's take earns nothing" {
   tab = open_page()
   tab.click("Watch a professional")

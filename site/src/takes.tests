@@ -190,6 +190,15 @@ test "no notice is up during a take, where it could lie over the shells" {
   expect tab.is_visible("Recording") and not tab.screen().contains(notice)
 }
 
+test "the notice of a dropped take offers its scene again" {
+  tab = open_page()
+  tab.click("Record Dry Gulch")
+  tab.hide()
+  tab.show()
+  tab.click("Retake")
+  expect text_of(tab, ".title-card strong") == "Dry Gulch" and tab.is_focused("Clop")
+}
+
 test "a clop in the countdown moves a shell, though the listener doesn't hear it" {
   tab = open_page()
   tab.click("Record The Stranger")

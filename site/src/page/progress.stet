@@ -1,13 +1,21 @@
 // What the player has achieved, which the browser keeps.
 import json { Json }
 import storage
+import widgets/toasts
 import ../film/scenes { Scene }
 import ../listener/species { Species }
 
 data Progress { creatures: List<Species> = [], best_scores: Map<Text, Int> = Map() }
 Progress is Json
 
-live saved = storage.slot("progress", Progress {})
+live saved = storage.slot("progress", Progress {}, shows_notice: false)
+
+// The slot's own notice would come up over the shells in the middle of a take, and a toast waits.
+task mind_saving {
+  run while @saved.has_failed
+
+  toasts.show("Your finds and scores couldn't be saved on this device.", kind: :error, duration: 0s)
+}
 
 pub live creatures = @saved.value.creatures
 

@@ -82,6 +82,7 @@ pub fn demonstrate() {
 }
 
 fn begin(next: Phase, from: Int = 0) {
+  offer_retake.stop()
   pause()
   @phase = next
   @track = Track()
@@ -162,7 +163,15 @@ task mind_hiding {
     if @phase == :screening { pause() }
     if @phase == :recording {
       rehearse()
-      toasts.show("Cut! You left the stage, so that take was dropped.", duration: 0s)
+      offer_retake(@scene)
     }
   }
+}
+
+// This stays up for someone who's away, until they begin again.
+action offer_retake(dropped: Scene) {
+  restart if running
+
+  notice = "Cut! You left the stage, so that take was dropped."
+  if await toasts.show_with_button(notice, "Retake", duration: 0s) { record(dropped) }
 }
