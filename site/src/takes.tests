@@ -118,6 +118,18 @@ test "a slip onto R doesn't spoil a take, and Escape cuts it" {
   expect tab.is_visible("First, rehearse") and playbacks().is_empty()
 }
 
+test "a slip onto R doesn't lose a take whose player is still clopping as the film ends" {
+  tab = open_page()
+  tab.click("Record The Stranger")
+
+  // The film is 31,760 ms long.
+  play(tab, [3000 + 31_400, 300, 300], 1)
+  wait(300ms)
+  tab.press("r")
+  wait(3s)
+  expect tab.is_visible("Your take of The Stranger") and playbacks() == [[31_400, 31_700]]
+}
+
 test "the strip hides the footfalls behind the barn until the horse is out again" {
   tab = open_page()
   tab.click("Record The Stranger")
