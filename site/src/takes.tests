@@ -130,6 +130,26 @@ test "a slip onto R doesn't lose a take whose player is still clopping as the fi
   expect tab.is_visible("Your take of The Stranger") and playbacks() == [[31_400, 31_700]]
 }
 
+test "the shells stay for as long as they're played, and the screening follows from its start" {
+  (gap, key) = each((130, "space"), (450, "j"), (1000, "enter"), (1900, "f"))
+  tab = open_page()
+  tab.click("Record The Stranger")
+  wait(33s)
+
+  // That's from 30,000 ms into the film until well after its end, at 31,760.
+  presses = List.filled_by(7000 / gap, i => 30_000 + gap * (i + 1))
+  for _ in presses {
+    wait(Duration.from_ms(gap))
+    expect tab.is_visible("Clop")
+    tab.press(key)
+  }
+
+  wait(2500ms)
+  expect Speaker.clop.calls.size == presses.size
+  expect playbacks() == [presses.filter(time => time <= 31_760)]
+  expect text_of(tab, "#timecode") == "0:00 / 0:31" and tab.is_visible("Pause")
+}
+
 test "the strip hides the footfalls behind the barn until the horse is out again" {
   tab = open_page()
   tab.click("Record The Stranger")
