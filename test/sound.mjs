@@ -125,7 +125,9 @@ await withChromium(async open => {
     await waitWithoutFrames(564)
     await setEventAge(0)
     await f()
-    await wait(33_000, 252)
+
+    // The screening begins once the shells have been still for two seconds.
+    await wait(35_000, 252)
   })
   assert.deepEqual(recorded.times.slice(0, 5), [2000, 4200, 19_200, 34_200, 34_764], "Each press is heard.")
   assert.deepEqual(recorded.film.slice(5), [1200, 16_170, 31_169], "It's heard again as it was made.")

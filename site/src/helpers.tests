@@ -41,6 +41,7 @@ pub fn record_take(tab: BrowserTab, taps: [Int]) {
     now = tap
   }
 
-  wait(Duration.from_ms(31_760 - now))
+  // The film has to end, and the shells have to be still for two seconds.
+  wait(Duration.from_ms(max(31_760 - now, 2000)))
   expect becomes_true(1s, () => tab.is_visible("Pause"))
 }

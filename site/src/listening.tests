@@ -42,7 +42,7 @@ test "in a take and in its screening, the creature is the one that the taps so f
   }
 
   expect seen.size >= 7
-  wait(Duration.from_ms(scene.reel().length + 500 - now))
+  wait(Duration.from_ms(max(scene.reel().length - now, 2000) + 500))
   for i, tap in taps {
     tab.type("Position in the film", "{tap}")
     expect text_of(tab, "#imagined") == heard_blind(taps[..i + 1])

@@ -134,10 +134,10 @@ test "the shells stay for as long as they're played, and the screening follows f
   (gap, key) = each((130, "space"), (450, "j"), (1000, "enter"), (1900, "f"))
   tab = open_page()
   tab.click("Record The Stranger")
-  wait(33s)
+  wait(Duration.from_ms(33_000 - gap))
 
-  // That's from 30,000 ms into the film until well after its end, at 31,760.
-  presses = List.filled_by(7000 / gap, i => 30_000 + gap * (i + 1))
+  // These go from 30,000 ms into the film until well after its end, at 31,760.
+  presses = List.filled_by(8000 / gap, i => 30_000 + gap * i)
   for _ in presses {
     wait(Duration.from_ms(gap))
     expect tab.is_visible("Clop")

@@ -14,6 +14,9 @@ import ./projector
 // A take begins with a title card, which counts down for this long.
 const countdown = 3000
 
+// A screening's controls take the place of the shells, so it waits this long after the last clop.
+const stillness = 2000
+
 pub type Phase = rehearsing | recording | screening
 
 // Who made the track.
@@ -28,6 +31,9 @@ pub var phase = Phase.rehearsing
 pub var practice_gait = Gait.walk
 pub var scene = Scene.stranger
 pub var track = Track()
+
+// When the shells were last struck. That may be after the film's end, and so not in the track.
+var last_clop = 0
 
 pub live reel = if @phase == :rehearsing { practice_reel(@practice_gait) } else { @scene.reel() }
 pub live sync = compare(@track.taps, @reel.footfall_times())
@@ -44,6 +50,7 @@ pub fn clop(stamp: F64) {
   Speaker.clop(@track.taps.size)
   wake_speaker()
   time = projector.time_at(stamp)
+  @last_clop = time
   if @phase == :rehearsing or 0 <= time <= @reel.length { @track.record(time) }
   projector.advance_to(stamp)
   if @dream is some(dream) { progress.note_creature(dream.species()) }
@@ -86,6 +93,7 @@ fn begin(next: Phase, from: Int = 0) {
   pause()
   @phase = next
   @track = Track()
+  @last_clop = from
   projector.roll(from)
   Window.focus("shells")
   Window.scroll_into_view("screens")
@@ -137,6 +145,7 @@ fn end_reel() {
   match @phase {
     :rehearsing => loop_practice()
     :recording => {
+      if projector.time < @last_clop + stillness { return }
       screen(Take { scene: @scene, track: @track }, :player)
       if @review is some(review) { progress.note_score(@scene, review.tally.score()) }
       play(0)
