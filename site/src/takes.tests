@@ -178,6 +178,17 @@ test "hiding the tab drops a take, and pauses a screening" {
   expect tab.is_visible("Play") and text_of(tab, "#timecode") == "0:00 / 0:31"
 }
 
+test "hiding the tab at The End keeps the take" {
+  tab = open_page()
+  tab.click("Record The Stranger")
+  play(tab, [3000 + 1200], 1)
+  wait(30s)
+  expect tab.is_visible("The End") and tab.is_visible("Recording")
+  tab.hide()
+  tab.show()
+  expect text_of(tab, "#totals") == "1 of 90 footfalls"
+}
+
 test "the notice of a dropped take is gone by the next take, and doesn't come back" {
   notice = "Cut! You left the stage, so that take was dropped."
   tab = open_page()
