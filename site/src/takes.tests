@@ -1,5 +1,6 @@
 // Recording a take, and playing it back.
 import test_tabs { css, wait }
+import ./film/scenes { Scene }
 import ./helpers { SilentSpeaker, open_page, play, record_take, text_of }
 import ./sound/speaker { Speaker }
 
@@ -187,6 +188,30 @@ test "hiding the tab at The End keeps the take" {
   tab.hide()
   tab.show()
   expect text_of(tab, "#totals") == "1 of 90 footfalls"
+}
+
+test "hiding the tab drops a take only while the horse is still going" {
+  // This is when each scene's last stride is over. Its film goes on for two seconds more.
+  (scene, stopped): (Scene, Int) = each((:stranger, 29_760), (:gulch, 35_560), (:express, 30_900))
+  later = each(-500, 0, 1500, 2500)
+  tab = open_page()
+  tab.click("Record {scene.title}")
+  play(tab, [3000 + 1200], 1)
+
+  // A clop at the last moment, and another before it, keep the screening from beginning.
+  play(tab, [stopped + later - 1000 - 1200, 1000], 1)
+  tab.hide()
+  wait(1m)
+  tab.show()
+  expect tab.is_visible("Your take of {scene.title}") == (later >= 0)
+  expect Speaker.play.calls.is_empty()
+  if later >= 0 {
+    tab.click("Play")
+    expect playbacks().first()?.first() == 1200
+    tab.click("Rehearse")
+  }
+
+  expect tab.count(css(".best")) == if later >= 0 { 1 } else { 0 }
 }
 
 test "the notice of a dropped take is gone by the next take, and doesn't come back" {
