@@ -146,8 +146,7 @@ fn end_reel() {
     :rehearsing => loop_practice()
     :recording => {
       if projector.time < @last_clop + stillness { return }
-      screen(Take { scene: @scene, track: @track }, :player)
-      if @review is some(review) { progress.note_score(@scene, review.tally.score()) }
+      finish_take()
       play(0)
     }
     :screening => {
@@ -155,6 +154,11 @@ fn end_reel() {
       projector.hold(@reel.length)
     }
   }
+}
+
+fn finish_take() {
+  screen(Take { scene: @scene, track: @track }, :player)
+  if @review is some(review) { progress.note_score(@scene, review.tally.score()) }
 }
 
 // The latest taps go back with the film, so that the listener isn't interrupted.
@@ -169,10 +173,14 @@ task mind_hiding {
   loop {
     await Window.wait_for(["visibilitychange"])
     if Window.is_visible() { continue }
-    if @phase == :screening { pause() }
-    if @phase == :recording {
-      rehearse()
-      offer_retake(@scene)
+    match @phase {
+      :rehearsing => {}
+      :screening => pause()
+      :recording if @reel.count_before(projector.time) == @reel.footfalls.size => finish_take()
+      :recording => {
+        rehearse()
+        offer_retake(@scene)
+      }
     }
   }
 }
