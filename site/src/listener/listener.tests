@@ -27,6 +27,14 @@ test "each recipe gives its creature, with the right number of legs" {
   expect portrait([60, 390]) == "Two horses, 4"
 }
 
+test "a recipe that's followed gently still gives its creature" {
+  expect portrait([220, 220, 340]) == "A cantering horse, 4"
+  expect portrait([200, 200, 200, 290]) == "A galloping horse, 4"
+  expect portrait([450, 450, 300]) == "A three-legged horse, 3"
+  expect portrait([450, 450, 550, 350]) == "A limping horse, 4"
+  expect portrait([200, 200, 200, 200, 290]) == "A horse with 5 legs, 5"
+}
+
 test "silence is nothing, and the first clops are a leg each" {
   expect imagine([]) is none
   expect [0, 1, 2, 3].map(more => dream(tapped([450], more)).horse.build.legs.size) == [1, 2, 3, 4]
