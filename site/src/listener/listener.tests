@@ -89,6 +89,25 @@ test "taps at random are mostly heard as a drunk" {
   expect heard.count(species => species == :drunk) > 200
 }
 
+test "a figure of up to eight clops that's kept up is never heard as a drunk" (
+  first: u8,
+  others: List<u8>,
+  scale: u8,
+) {
+  // The gaps are from 100 to 1885 ms, and at a small scale they're nearly even.
+  gaps = ([first] + others.last_items(7)).map(gap => 100 + Int(gap) * (1 + Int(scale) % 7))
+  taps = tapped(gaps, 12)
+  for heard in 3 * gaps.size + 1..=taps.size { expect dream(taps[..heard]).species() != :drunk }
+}
+
+test "as a canter's rest shrinks, it turns into a trot and nothing else" {
+  heard = List.filled_by(71, i => dream(tapped([190 + i, 190 + i, 400 - 2 * i], 8)).species())
+  canters = heard.count(species => species == :canterer)
+  expect 0 < canters < 71
+  expect heard
+    == List.filled(canters, Species.canterer) + List.filled(71 - canters, Species.trotter)
+}
+
 test "whatever is tapped, the latest tap is a hoof landing" (gaps: List<u8>, scale: u8) {
   taps = tapped(gaps.map(gap => Int(gap) * (Int(scale) % 10)), 3)
   imagined = dream(taps)
