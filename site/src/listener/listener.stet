@@ -2,7 +2,7 @@
 // all that they have to go on is when the taps came.
 import ../track { Track }
 import ./animal { Animal }
-import ./rhythm { find_echoes, find_rhythm }
+import ./rhythm { Rhythm, find_echoes, find_faint_rhythm, find_rhythm }
 import ./species { Species }
 
 // A listener holds on to an animal through a stumble or a change of gait, for up to this many taps.
@@ -67,13 +67,20 @@ fn two_horses(taps: [Int], echoes: [Bool]) -> Daydream {
 fn one_horse(taps: [Int]) -> Animal {
   claim result.steps == taps.size and result.landed == taps.last()
 
+  if latest_animal(taps, find_rhythm) is some(animal) { return animal }
+  if taps.size <= patience { return Animal.guess(taps) }
+  latest_animal(taps, find_faint_rhythm) else Animal.drunk(taps)
+}
+
+// The animal for the latest rhythm that `find` hears, if that's recent enough to hold on to.
+fn latest_animal(taps: [Int], find: fn([Int]) -> Rhythm?) -> Animal? {
+  claim if result is some(animal) { animal.steps == taps.size and animal.landed == taps.last() }
+
   for taps_ago in 0..min(patience, taps.size) {
-    if find_rhythm(taps[..taps.size - taps_ago]) is some(rhythm) {
-      return Animal(rhythm, taps, taps_ago)
-    }
+    if find(taps[..taps.size - taps_ago]) is some(rhythm) { return Animal(rhythm, taps, taps_ago) }
   }
 
-  if taps.size <= patience { Animal.guess(taps) } else { Animal.drunk(taps) }
+  none
 }
 
 pub fn Daydream.species(self) -> Species {

@@ -6,7 +6,7 @@ const longest_gap = 2000
 const longest_cycle = 8
 
 // The most taps that it can take to hear a rhythm.
-const taps_needed = 2 * longest_cycle + 1
+const taps_needed = 3 * longest_cycle + 1
 
 // A second horse's hoof lands at most this long after the first's.
 pub const longest_echo = 110
@@ -22,7 +22,7 @@ pub fn find_rhythm(taps: [Int]) -> Rhythm? {
   for beats in 2..=longest_cycle {
     // A run and a rest is plain at its second hearing. Any other figure comes up twice by chance
     // too often, so it needs a third.
-    if beats > 2 and find_cycle(gaps, beats, 2) is some(cycle) and ends_in_rest(cycle.gaps) {
+    if beats > 2 and find_cycle(gaps, beats, 2) is some(cycle) and has_long_rest(cycle.gaps) {
       return :uneven(cycle)
     }
 
@@ -34,12 +34,30 @@ pub fn find_rhythm(taps: [Int]) -> Rhythm? {
   find_pulse(gaps)
 }
 
-// Whether one gap, the last, stands out as a rest after an even run of quicker beats.
+// Any figure that has come round three times. Unsteady fingers make these by chance in the midst of
+// a plainer rhythm, so it's only worth asking when there's none of those to hold on to.
+pub fn find_faint_rhythm(taps: [Int]) -> Rhythm? {
+  gaps = gaps_since_stop(taps.last_items(taps_needed))
+  for beats in 2..=longest_cycle {
+    if find_cycle(gaps, beats, 3) is some(cycle) { return :uneven(cycle) }
+  }
+
+  none
+}
+
+// Whether one gap, the last, stands out as a rest after an even run of quicker beats. It has to be
+// at least as far from the run's gaps as they are from each other.
 pub fn ends_in_rest(gaps: [Int]) -> Bool {
   rest = gaps.last() else return false
   run = gaps[..gaps.size - 1]
+  shortest = run.min() else return false
+  longest = run.max() else return false
   usual = mean(run)
-  rest * 10 >= usual * 16 and run.all(gap => (gap - usual).abs() <= usual / 5)
+  rest - longest >= longest - shortest and run.all(gap => (gap - usual).abs() <= usual / 5)
+}
+
+fn has_long_rest(gaps: [Int]) -> Bool {
+  ends_in_rest(gaps) and gaps[gaps.size - 1] * 10 >= mean(gaps[..gaps.size - 1]) * 16
 }
 
 pub fn mean(numbers: [Int]) -> Int { numbers.sum() / numbers.size }
