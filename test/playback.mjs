@@ -23,6 +23,10 @@ await withChromium(async open => {
   assert.deepEqual(times, taps)
   assert(clops.every(clop => clop.peak > 0.3), "A clop is silent.")
 
+  // Each voice has a peak of its own.
+  const peaks = clops.map(clop => clop.peak)
+  assert.deepEqual(peaks.map(peak => peaks.indexOf(peak)), [0, 1, 2, 3, 0], "Four voices take turns.")
+
   // These two presses arrive together, but were made 250 ms apart. That's 50 units of the strip.
   await until(`document.querySelector("[aria-label=Rehearse]").click(), true`)
   const now = Date.now() / 1000
@@ -34,6 +38,9 @@ await withChromium(async open => {
     boxes.length == 2 && boxes.map(box => box.x + box.width / 2)
   }`)
   assert.equal(Math.round(second - first), 50)
+
+  // Otherwise a browser that searches as you type would take the rest of the clops.
+  await until(`!shells.dispatchEvent(new KeyboardEvent("keydown", { key: "f", bubbles: true, cancelable: true }))`)
 
   // The longest take that a link can hold is reviewed, and every tap in it is cued.
   const most = Array.from({ length: 4000 }, (_, i) => Math.floor(i * 9.39))

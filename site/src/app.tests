@@ -78,6 +78,19 @@ test "the listener carries on when the rehearsal's film loops" {
   expect text_of(tab, "#on-film") == "Walk" and text_of(tab, "#imagined") == "A trotting horse"
 }
 
+test "the gap between two clops is kept when the rehearsal's film loops between them" {
+  tab = open_page()
+
+  // The walk's film is 122 s long, and the strip has a unit for each 5 ms.
+  play(tab, [121_700], 1)
+  wait(1500ms)
+  tab.press("f")
+  expect tab.count(css(".stray")) + tab.count(css(".tap")) == 2
+  boxes = tab.bounding_boxes(css(".stray, .tap"))
+  centers = boxes.map(box => box.x + box.width / 2.0)
+  expect (centers[1] - centers[0]).is_near(300.0, 1.0)
+}
+
 test "the strip marks a hit, a miss and a second tap at the same footfall" {
   tab = open_tab("/")
 
