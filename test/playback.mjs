@@ -29,6 +29,9 @@ await withChromium(async open => {
 
   // These two presses arrive together, but were made 250 ms apart. That's 50 units of the strip.
   await until(`document.querySelector("[aria-label=Rehearse]").click(), true`)
+
+  // Chromium won't stamp an event with a time from before the page was opened.
+  await until("performance.now() > 500")
   const now = Date.now() / 1000
   for (const timestamp of [now - 0.25, now]) {
     await send("Input.dispatchKeyEvent", { type: "keyDown", key: "f", timestamp })
