@@ -22,16 +22,42 @@
   let eventAge = 0
   Object.defineProperty(Event.prototype, "timeStamp", { get: () => now - eventAge })
 
-  // As in a strict browser, the audio clock stands still until the page has asked it to resume.
   const audio = new OfflineAudioContext(1, longestRecording * samplesPerMs, samplesPerMs * 1000)
-  let wakingTime = 0
-  let waking, awakeSince, rendering
-  audio.resume = () => waking ??= new Promise(resolve => {
-    const wake = () => resolve(void (awakeSince = now))
-    if (wakingTime == 0) wake()
-    else setTimeout(wake, wakingTime)
-  })
   window.AudioContext = function () { return audio }
+  let rendering
+
+  // The offline context is suspended between frames, so the page is shown this state instead.
+  let state = "suspended"
+  Object.defineProperty(audio, "state", { get: () => state })
+  audio.addEventListener("statechange", event => event.isTrusted && event.stopImmediatePropagation())
+  function setState(next) {
+    if (next == state) return
+    state = next
+    queueMicrotask(() => audio.dispatchEvent(new Event("statechange")))
+  }
+
+  // When the audio clock has been running, by the page's clock.
+  const spells = []
+  const isTicking = () => spells.at(-1)?.end == Infinity
+  const audioTimeAt = time => spells.reduce((sum, { start, end }) => sum + Math.max(Math.min(end, time) - start, 0), 0)
+  function startSound() {
+    spells.push({ start: now, end: Infinity })
+    setState("running")
+  }
+
+  // As in a strict browser, the audio clock stands still until the page has asked it to resume.
+  // Asking doesn't help while the device has stopped the sound.
+  let wakingTime = 0
+  let hasAsked = false
+  audio.resume = async () => {
+    if (state == "interrupted") throw new DOMException("The sound is interrupted.", "InvalidStateError")
+    if (!hasAsked && spells.length == 0) {
+      hasAsked = true
+      if (wakingTime == 0) startSound()
+      else setTimeout(startSound, wakingTime)
+    }
+    if (state != "running") await new Promise(resolve => audio.addEventListener("statechange", resolve))
+  }
 
   // On a slow device, the page's clock moves on while it hands over each clop.
   let cueingTime = 0
@@ -61,9 +87,9 @@
   }
 
   async function pass(time) {
-    if (awakeSince !== undefined) {
+    if (isTicking()) {
       // Chromium rounds this up to a whole block, so aim just short of the one that's wanted.
-      const stopped = audio.suspend((now + time - awakeSince - 0.01) / 1000)
+      const stopped = audio.suspend((audioTimeAt(now + time) - 0.01) / 1000)
       keepRendering()
       await stopped
     }
@@ -107,6 +133,14 @@
     setEventAge(time) { eventAge = time },
     setCueingTime(time) { cueingTime = time },
 
+    // The browser reports a stop as "suspended" or "interrupted", or goes on saying "running".
+    stopSound(reported) {
+      if (isTicking()) spells.at(-1).end = now
+      setState(reported)
+    },
+    startSound,
+    filmPosition,
+
     waitWithoutFrames: pass,
     async wait(time, frameLength = 20) {
       await settle()
@@ -116,11 +150,16 @@
     // Ends the recording. For each sound so far, this gives when it began by the page's clock,
     // where the film was just then, how long it lasted and how loud it was.
     async stop() {
-      if (awakeSince === undefined) return []
       keepRendering()
-      const samples = (await rendering).getChannelData(0)
-      return findSounds(samples.subarray(0, (now - awakeSince) * samplesPerMs)).map(([first, last, peak]) => {
-        const time = awakeSince + first / samplesPerMs
+      const rendered = (await rendering).getChannelData(0)
+      const samples = new Float32Array(now * samplesPerMs)
+      for (const { start, end } of spells) {
+        const [first, last] = [start, Math.min(end, now)].map(time => audioTimeAt(time) * samplesPerMs)
+        samples.set(rendered.subarray(first, last), start * samplesPerMs)
+      }
+
+      return findSounds(samples).map(([first, last, peak]) => {
+        const time = first / samplesPerMs
         const length = Math.round((last - first) / samplesPerMs)
         return { time: Math.round(time), film: Math.round(filmPositionAt(time)), length, peak }
       })

@@ -1,44 +1,20 @@
 #!/usr/bin/env node
 // Listens to the built site: what reaches the loudspeaker, and where the film is as it does.
 import assert from "node:assert/strict"
-import fs from "node:fs"
 import { withChromium } from "./chromium.mjs"
-
-const microphone = fs.readFileSync(new URL("microphone.js", import.meta.url), "utf8")
+import { recordSounds } from "./recording.mjs"
 
 const take = "/?scene=stranger&taps=203-537-1001-1650-2222"
 
 await withChromium(async open => {
-  // Opens an address, takes some steps, and returns the clops that were heard. Each has to be a
-  // single whole clop, since two that overlap would be longer or louder.
+  // Each sound has to be a single whole clop, since two that overlap would be longer or louder.
   async function listen(address, steps) {
-    const tab = await open(address, microphone)
-    await tab.until(`microphone.wait(20).then(() => !!document.querySelector(".strip"))`)
-    await tab.run("microphone.wait(100)")
-    const start = await tab.run("microphone.now()")
-    const key = (type, key, code) => tab.send("Input.dispatchKeyEvent", { type, key, code })
-    await steps({
-      wait: (...times) => tab.run(`microphone.wait(${times})`),
-      waitWithoutFrames: time => tab.run(`microphone.waitWithoutFrames(${time})`),
-      setWakingTime: time => tab.run(`microphone.setWakingTime(${time})`),
-      setCueingTime: time => tab.run(`microphone.setCueingTime(${time})`),
-      setEventAge: time => tab.run(`microphone.setEventAge(${time})`),
-      press: (name, code) => key("keyDown", name, code).then(() => key("keyUp", name, code)),
-      touch: () => tab.run(`for (const type of ["pointerdown", "pointerup"]) {
-        shells.dispatchEvent(new PointerEvent(type, { pointerType: "touch", bubbles: true }))
-      }`),
-      click: label => tab.run(`[...document.querySelectorAll("button")]
-        .find(button => (button.ariaLabel ?? button.innerText).includes(${JSON.stringify(label)}))
-        .click()`),
-    })
-
-    const sounds = await tab.run("microphone.stop()")
-    await tab.close()
+    const sounds = await recordSounds(open, address, steps)
     for (const { length, peak } of sounds) {
       assert(length == 160 && 0.4 < peak && peak < 0.8, `This isn't one clop: ${length} ms, peak ${peak}.`)
     }
 
-    return { times: sounds.map(({ time }) => time - start), film: sounds.map(({ film }) => film) }
+    return { times: sounds.map(({ time }) => time), film: sounds.map(({ film }) => film) }
   }
 
   const pressed = await listen("/", async ({ press, touch, wait }) => {

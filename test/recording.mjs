@@ -1,0 +1,35 @@
+// Works the built site's controls with microphone.js listening, for the scripts beside this file.
+import fs from "node:fs"
+
+const microphone = fs.readFileSync(new URL("microphone.js", import.meta.url), "utf8")
+
+// Opens an address, takes some steps, and returns the sounds that were heard, timed from the first step.
+export async function recordSounds(open, address, steps) {
+  const tab = await open(address, microphone)
+  await tab.until(`microphone.wait(20).then(() => !!document.querySelector(".strip"))`)
+  await tab.run("microphone.wait(100)")
+  const start = await tab.run("microphone.now()")
+  const key = (type, key, code) => tab.send("Input.dispatchKeyEvent", { type, key, code })
+  await steps({
+    wait: (...times) => tab.run(`microphone.wait(${times})`),
+    waitWithoutFrames: time => tab.run(`microphone.waitWithoutFrames(${time})`),
+    setWakingTime: time => tab.run(`microphone.setWakingTime(${time})`),
+    setCueingTime: time => tab.run(`microphone.setCueingTime(${time})`),
+    setEventAge: time => tab.run(`microphone.setEventAge(${time})`),
+    stopSound: reported => tab.run(`microphone.stopSound("${reported}")`),
+    startSound: () => tab.run("microphone.startSound()"),
+    press: (name, code) => key("keyDown", name, code).then(() => key("keyUp", name, code)),
+    touch: () => tab.run(`for (const type of ["pointerdown", "pointerup"]) {
+      shells.dispatchEvent(new PointerEvent(type, { pointerType: "touch", bubbles: true }))
+    }`),
+    click: label => tab.run(`[...document.querySelectorAll("button")]
+      .find(button => (button.ariaLabel ?? button.innerText).includes(${JSON.stringify(label)}))
+      .click()`),
+    textOf: selector => tab.run(`document.querySelector("${selector}").textContent`),
+    filmPosition: () => tab.run("Math.round(microphone.filmPosition()) + 0"),
+  })
+
+  const sounds = await tab.run("microphone.stop()")
+  await tab.close()
+  return sounds.map(sound => ({ ...sound, time: sound.time - start }))
+}
