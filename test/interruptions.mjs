@@ -134,10 +134,20 @@ async function theShellsAreNotHeardInAScreening(open) {
   assert.deepEqual(sounds.slice(1).map(sound => sound.film), [1200])
 }
 
+async function aLargeBufferIsNotAStop(open) {
+  const sounds = await recordSounds(open, linkTo(walk), async page => {
+    await page.setBufferTime(186)
+    await page.click("Play")
+    await page.wait(10_000)
+  })
+  assert.deepEqual(sounds.map(sound => sound.film), walk)
+}
+
 await withChromium(async open => {
   await aCallDoesNotStopARecording(open)
   await aCallPausesAScreening(open)
   for (let seed = 1; seed <= 12; seed++) await anyStopsLeaveTheClopsInStep(open, seed)
   for (const reported of reports) await soundThatHasAlreadyStoppedJoinsInStep(open, reported)
   await theShellsAreNotHeardInAScreening(open)
+  await aLargeBufferIsNotAStop(open)
 })

@@ -36,6 +36,15 @@
     queueMicrotask(() => audio.dispatchEvent(new Event("statechange")))
   }
 
+  // A device with a large buffer moves the clock on by a whole one at a time.
+  audio.baseLatency = 0
+  Object.defineProperty(audio, "currentTime", {
+    get() {
+      const exact = Reflect.get(BaseAudioContext.prototype, "currentTime", audio)
+      return audio.baseLatency ? exact - exact % audio.baseLatency : exact
+    },
+  })
+
   // When the audio clock has been running, by the page's clock.
   const spells = []
   const isTicking = () => spells.at(-1)?.end == Infinity
@@ -130,6 +139,7 @@
   window.microphone = {
     now: () => now,
     setWakingTime(time) { wakingTime = time },
+    setBufferTime(time) { audio.baseLatency = time / 1000 },
     setEventAge(time) { eventAge = time },
     setCueingTime(time) { cueingTime = time },
 

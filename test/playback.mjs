@@ -45,6 +45,18 @@ await withChromium(async open => {
   // Otherwise a browser that searches as you type would take the rest of the clops.
   await until(`!shells.dispatchEvent(new KeyboardEvent("keydown", { key: "f", bubbles: true, cancelable: true }))`)
 
+  // A screening pauses when Chromium's own audio clock is suspended, and Play wakes that again.
+  const called = await open(`/?scene=stranger&taps=${taps.join("-")}`, `
+    window.AudioContext = class extends AudioContext { constructor(options) { window.audio = super(options) } }`)
+  const button = `document.querySelector(".transport button")`
+  await called.until(`${button}.click(), true`)
+  await called.until(`document.querySelector(".transport input").value > 0`)
+  await called.run("audio.suspend()")
+  await called.until(`${button}.textContent == "Play"`)
+  await called.run(`${button}.click()`)
+  await called.until(`audio.state == "running"`)
+  await called.close()
+
   // The longest take that a link can hold is reviewed, and every tap in it is cued.
   const most = Array.from({ length: 4000 }, (_, i) => Math.floor(i * 9.39))
   const longest = await open(`/?scene=gulch&taps=${most.join("-")}`)

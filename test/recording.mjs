@@ -15,6 +15,7 @@ export async function recordSounds(open, address, steps) {
     waitWithoutFrames: time => tab.run(`microphone.waitWithoutFrames(${time})`),
     setWakingTime: time => tab.run(`microphone.setWakingTime(${time})`),
     setCueingTime: time => tab.run(`microphone.setCueingTime(${time})`),
+    setBufferTime: time => tab.run(`microphone.setBufferTime(${time})`),
     setEventAge: time => tab.run(`microphone.setEventAge(${time})`),
     stopSound: reported => tab.run(`microphone.stopSound("${reported}")`),
     startSound: () => tab.run("microphone.startSound()"),

@@ -9,6 +9,7 @@ pub SilentSpeaker is Speaker {
   fn clop(self, _tap: Int) {}
   fn wake(self) -> Speaker.wake { :awake }
   fn play(self, _cues: List<Cue>) {}
+  fn wait_for_stop(self) -> Speaker.wait_for_stop { :silent }
   fn hush(self) {}
 }
 

@@ -7,8 +7,13 @@ with test_tabs
 test "a screening can be played, paused, left and reloaded with real sound" {
   tab = open_page("/?scene=express&taps=1200-1390-1580")
   tab.click("Play")
+
+  // A test's clock outruns the real audio clock, which the page takes for stalled sound. So the
+  // film has to be moved by hand.
   wait(3s)
+  tab.type("Position in the film", "3000")
   expect text_of(tab, "#imagined") == "A horse, standing still"
+  tab.click("Play")
   tab.click("Pause")
   tab.click("Rehearse")
   tab.press("f")

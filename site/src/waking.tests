@@ -11,6 +11,7 @@ SleepingSpeaker is Speaker {
   fn clop(self, _tap: Int) {}
   fn wake(self) -> Speaker.wake { :timed_out }
   fn play(self, _cues: List<Cue>) {}
+  fn wait_for_stop(self) -> Speaker.wait_for_stop { :silent }
   fn hush(self) {}
 }
 

@@ -108,17 +108,32 @@ pub action play(from: Int) {
     last Speaker.wake returned answer and answer is not :timed_out
   }
 
+  // Once the sound has stopped, it takes another Play to start the track or the film again.
+  claim after Speaker.wait_for_stop() returned :stopped(_) {
+    Speaker.play never called and projector.roll never called
+  }
+
   pause_at(from)
-  var woken = await Speaker.wake()
+  loop {
+    var woken = await Speaker.wake()
 
-  // Cues on a stopped clock would all be late, so the film rolls in silence until the sound wakes.
-  if woken is :timed_out { projector.roll(from) }
-  while woken is :timed_out { woken = await Speaker.wake() }
+    // Cues on a stopped clock would all be late, so the film rolls in silence until it wakes.
+    if woken is :timed_out { projector.roll(projector.time) }
+    while woken is :timed_out { woken = await Speaker.wake() }
 
-  // The whole track is handed to the audio clock at once, so a slow frame can't disturb it. That
-  // takes a while on a slow device, so the film's clock is set first.
-  projector.roll(projector.time, after: speaker.lead_time)
-  Speaker.play(@track.cues(projector.time))
+    // The whole track is handed to the audio clock at once, so a slow frame can't disturb it. That
+    // takes a while on a slow device, so the film's clock is set first.
+    (start, end) = (projector.time, @reel.length)
+    projector.roll(start, after: speaker.lead_time)
+    Speaker.play(@track.cues(start))
+
+    match await Speaker.wait_for_stop() {
+      // The film is held where the sound got to, so that Play neither skips a clop nor repeats one.
+      :stopped(played) => return pause_at(min(start + played, end))
+      :false_start => pause_at(start)
+      else => return
+    }
+  }
 }
 
 pub fn pause() { seek(projector.time) }

@@ -6,6 +6,11 @@ import ./clop
 // Playback begins this many milliseconds after it's asked for, so that no cue is already overdue.
 pub const lead_time = 60
 
+// The audio clock can stall though the browser says that it's running. It moves a buffer at a time
+// at best, so it counts as stalled once it has lost this many milliseconds more than that.
+const stall_lag = 70.0
+const check_interval = 10ms
+
 pub port Speaker {
   // Sounds a tap now. Its position in the track chooses its voice.
   clop(tap: Int)
@@ -14,7 +19,11 @@ pub port Speaker {
   wake() within 1s -> awake | silent
   play(cues: List<Cue>)
 
-  // Drops the cues that haven't sounded yet.
+  // Waits until the sound stops, and gives how many milliseconds of the cues it had played. A false
+  // start is a clock that stalls before it reaches them, as it may while a device is still waking.
+  wait_for_stop() within forever -> stopped(played: Int) | false_start | silent
+
+  // Drops every clop that hasn't sounded yet, including any struck while the sound was stopped.
   hush()
 }
 
@@ -23,29 +32,51 @@ pub data WebSpeaker {}
 pub WebSpeaker is Speaker {
   fn clop(self, tap: Int) {
     sound = equipment() else return
-    sound.strike(tap, sound.context.destination, 0.0)
+    sound.strike(tap, 0.0)
   }
 
   fn wake(self) -> Speaker.wake {
-    sound = equipment() else return :silent
-    await sound.context.resume() catch _ { return :silent }
+    context = equipment()?.context else return :silent
+
+    // A browser refuses this during a call, and brings the sound back by itself afterward.
+    await context.resume() catch _ {}
+    while context.state != :running or context.current_time == speaker.stopped_at {
+      await sleep(check_interval)
+    }
+
     :awake
   }
 
   fn play(self, cues: List<Cue>) {
     sound = equipment() else return
-    output = GainNode(sound.context)
-    output.connect(sound.context.destination)
-    speaker.playback = output
     now = sound.context.current_time
+    speaker.cued_at = Clocks { audio: now, page: window.performance.now() }
     for cue in cues {
-      sound.strike(cue.tap, output, now + F64(lead_time + cue.delay) / 1000.0)
+      sound.strike(cue.tap, now + F64(lead_time + cue.delay) / 1000.0)
+    }
+  }
+
+  fn wait_for_stop(self) -> Speaker.wait_for_stop {
+    context = equipment()?.context else return :silent
+    buffer = if context.supports("baseLatency") { context.base_latency * 1000.0 } else { 0.0 }
+    loop {
+      expected = window.performance.now() - speaker.cued_at.page
+      now = context.current_time
+      elapsed = (now - speaker.cued_at.audio) * 1000.0
+      is_reported = context.state != :running
+      if is_reported or expected - elapsed >= buffer + stall_lag {
+        speaker.stopped_at = now
+        played = elapsed.round().to_int_clamped() - lead_time
+        return if is_reported or played > 0 { :stopped(max(played, 0)) } else { :false_start }
+      }
+
+      await race(() => await sleep(check_interval), () => { _ = await context.next_statechange() })
     }
   }
 
   fn hush(self) {
-    if speaker.playback is some(output) { output.disconnect() }
-    speaker.playback = none
+    if speaker.output is some(output) { output.disconnect() }
+    speaker.output = none
   }
 }
 
@@ -54,8 +85,16 @@ data Equipment { context: AudioContext, voices: List<AudioBuffer> }
 // A browser allows sound only after a press, so this is made for the first clop.
 var made: Equipment? = none
 
-// Played-back clops all go through this node, so that unplugging it silences them.
-var playback: GainNode? = none
+// Every clop goes through this node, so that unplugging it silences them.
+var output: GainNode? = none
+
+// The audio clock is in seconds, and the page's in milliseconds.
+data Clocks { audio: F64 = 0.0, page: F64 = 0.0 }
+
+var cued_at = Clocks {}
+
+// Where the audio clock was when it last stopped. It isn't awake until it has moved on.
+var stopped_at: F64? = none
 
 fn equipment() -> Equipment? {
   if @made is none and window.supports("AudioContext") {
@@ -73,9 +112,17 @@ fn buffer_for(pitch: F64) -> AudioBuffer {
   buffer
 }
 
+fn plugged_output(context: AudioContext) -> GainNode {
+  if @output is some(output) { return output }
+  node = GainNode(context)
+  node.connect(context.destination)
+  @output = node
+  node
+}
+
 // `when` is in seconds on the audio clock. A time that has passed means now.
-fn Equipment.strike(self, tap: Int, output: AudioNode, when: F64) {
+fn Equipment.strike(self, tap: Int, when: F64) {
   source = AudioBufferSourceNode(@context, buffer: @voices[tap % @voices.size])
-  source.connect(output)
+  source.connect(plugged_output(@context))
   source.start(when)
 }
