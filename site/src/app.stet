@@ -1,3 +1,4 @@
+import router
 import widgets/toasts
 import ./page/commands { press_key }
 import ./page/desk { Desk }
@@ -15,8 +16,11 @@ with Speaker = WebSpeaker {}
 // Only one action starts a track, so that stopping that one is enough to keep the speaker quiet.
 claim never uses Speaker.play except [studio.play]
 
-task open_studio {
-  projector.roll(0)
+task open_studio { projector.roll(0) }
+
+task follow_address {
+  restart on router.url
+
   await sharing.open_link()
 }
 

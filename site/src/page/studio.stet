@@ -35,6 +35,7 @@ pub var track = Track()
 // When the shells were last struck. That may be after the film's end, and so not in the track.
 var last_clop = 0
 
+pub live current_take = Take { scene: @scene, track: @track }
 pub live reel = if @phase == :rehearsing { practice_reel(@practice_gait) } else { @scene.reel() }
 pub live sync = compare(@track.taps, @reel.footfall_times())
 pub live review = if @phase == :screening { some(director.review(@reel, @track)) } else { none }
@@ -71,12 +72,20 @@ pub fn record(chosen: Scene) {
   begin(:recording, from: -countdown)
 }
 
-pub fn screen(shown: Take, artist: Artist) {
+fn screen(shown: Take, artist: Artist) {
   seek(0)
   @phase = :screening
   @artist = artist
   @scene = shown.scene
   @track = shown.track
+}
+
+// It waits for Play, since a browser allows no sound before a press.
+pub fn open_take(shown: Take, artist: Artist) {
+  offer_retake.stop()
+  screen(shown, artist)
+  Window.focus("play")
+  Window.scroll_into_view("screens")
 }
 
 pub fn demonstrate() {
@@ -172,7 +181,7 @@ fn end_reel() {
 }
 
 fn finish_take() {
-  screen(Take { scene: @scene, track: @track }, :player)
+  screen(@current_take, :player)
   if @review is some(review) { progress.note_score(@scene, review.tally.score()) }
 }
 

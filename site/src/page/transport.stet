@@ -16,8 +16,8 @@ pub fn play_or_pause() {
 pub view Transport() {
   <div class="transport">
     <button
+      id="play"
       class.primary={studio.artist != :player}
-      autofocus={studio.artist == :friend}
       on.click={play_or_pause()}
     >
       if projector.is_rolling or studio.play.running {
