@@ -27,7 +27,7 @@ export async function recordSounds(open, address, steps) {
     click: label => tab.run(`[...document.querySelectorAll("button")]
       .find(button => (button.ariaLabel ?? button.innerText).includes(${JSON.stringify(label)}))
       .click()`),
-    textOf: selector => tab.run(`document.querySelector("${selector}").textContent`),
+    textOf: selector => tab.run(`[...document.querySelectorAll("${selector}")].map(it => it.textContent).join("|")`),
     filmPosition: () => tab.run("Math.round(microphone.filmPosition()) + 0"),
   })
 
