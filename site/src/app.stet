@@ -3,6 +3,7 @@ import widgets/toasts
 import ./page/commands { press_key }
 import ./page/desk { Desk }
 import ./page/menagerie { Menagerie }
+import ./page/progress
 import ./page/projector
 import ./page/sharing
 import ./page/screening { Screening }
@@ -15,6 +16,9 @@ with Speaker = WebSpeaker {}
 
 // Only one action starts a track, so that stopping that one is enough to keep the speaker quiet.
 claim never uses Speaker.play except [studio.play]
+
+// Only the end of the player's own recording replaces a kept take.
+claim never uses progress.keep_take except [studio.finish_take]
 
 task open_studio { projector.roll(0) }
 

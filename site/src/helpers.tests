@@ -1,4 +1,5 @@
 import test_tabs { BrowserTab, becomes_true, css, open_tab, wait }
+import ./film/scenes { Scene }
 import ./track { Cue }
 import ./sound/speaker { Speaker }
 
@@ -35,9 +36,9 @@ pub fn open_page(address: Str = "/") -> BrowserTab {
   tab
 }
 
-// Records the first scene with taps at these times, and waits until its screening has just begun.
-pub fn record_take(tab: BrowserTab, taps: [Int]) {
-  tab.click("Record The Stranger")
+// Records a scene with taps at these times, and waits until its screening has just begun.
+pub fn record_take(tab: BrowserTab, taps: [Int], scene: Scene = :stranger) {
+  tab.click("Record {scene.title}")
   var now = -3000
   for tap in taps {
     wait(Duration.from_ms(tap - now))
@@ -46,6 +47,6 @@ pub fn record_take(tab: BrowserTab, taps: [Int]) {
   }
 
   // The film has to end, and the shells have to be still for two seconds.
-  wait(Duration.from_ms(max(31_760 - now, 2000)))
+  wait(Duration.from_ms(max(scene.reel().length - now, 2000)))
   expect becomes_true(1s, () => tab.is_visible("Pause"))
 }

@@ -61,7 +61,7 @@ test "each scene keeps its own best score, which a better take replaces" {
 }
 
 test "a save that fails during a take is reported once the take is over" {
-  notice = "Your finds and scores couldn't be saved on this device."
+  notice = "Your finds, scores and takes couldn't be saved on this device."
   tab = open_page()
   tab.set_storage_full(true)
   tab.click("Record The Stranger")

@@ -1,6 +1,6 @@
 // These use the browser's own Web Audio, where the other page tests have a fake speaker.
 import test_tabs { wait }
-import ./helpers { open_page, text_of }
+import ./helpers { open_page, play, text_of }
 
 with test_tabs
 
@@ -23,6 +23,16 @@ test "a screening can be played, paused, left and reloaded with real sound" {
   wait(2s)
   tab.reload()
   expect tab.is_visible("First, rehearse")
+}
+
+test "a take outlasts a reload at The End, or in its screening" {
+  tab = open_page()
+  tab.click("Record The Stranger")
+  play(tab, [4200], 1)
+  wait(each(30s, 32s))
+  tab.reload()
+  tab.click("Last take")
+  expect text_of(tab, "#totals") == "1 of 90 footfalls"
 }
 
 test "pressing things at random breaks nothing" {

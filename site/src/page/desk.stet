@@ -47,19 +47,26 @@ view SceneList() {
 
   <section class="after">
     <h2>"Then record a scene"</h2>
-    for scene in Scene.all {
-      <button
-        class="scene"
-        class.primary={scene == @suggested}
-        aria-label="Record {scene.title}"
-        on.click={studio.record(scene)}
-      >
-        <Icon name={icons.clapperboard}/>
-        <span>{scene.title}</span>
-        if progress.best_score(scene) is some(best) { <span class="best">"Best {best}%"</span> }
-      </button>
-    }
+    for scene in Scene.all { <SceneRow scene={scene} is_suggested={scene == @suggested}/> }
   </section>
+}
+
+view SceneRow(scene: Scene, is_suggested: Bool) {
+  <div class="scene-row" role="group" aria-label={scene.title}>
+    <button
+      class="scene"
+      class.primary={is_suggested}
+      aria-label="Record {scene.title}"
+      on.click={studio.record(scene)}
+    >
+      <Icon name={icons.clapperboard}/>
+      <span>{scene.title}</span>
+      if progress.best_score(scene) is some(best) { <span class="best">"Best {best}%"</span> }
+    </button>
+    if progress.last_take(scene) is some(last) {
+      <button class="link last-take" on.click={studio.open_take(last, :player)}>"Last take"</button>
+    }
+  </div>
 }
 
 view Recording() {

@@ -4,17 +4,24 @@ import storage
 import widgets/toasts
 import ../film/scenes { Scene }
 import ../listener/species { Species }
+import ../review/kept { KeptTake }
+import ../review/link { Take }
 
 data Progress { creatures: List<Species> = [], best_scores: Map<Text, Int> = Map() }
 Progress is Json
 
 live saved = storage.slot("progress", Progress {}, shows_notice: false)
 
-// The slot's own notice would come up over the shells in the middle of a take, and a toast waits.
-task mind_saving {
-  run while @saved.has_failed
+// Each take has its own slot, so that one that can't be read costs nothing else.
+live stranger_take = storage.slot("take/stranger", KeptTake {}, shows_notice: false)
+live gulch_take = storage.slot("take/gulch", KeptTake {}, shows_notice: false)
+live express_take = storage.slot("take/express", KeptTake {}, shows_notice: false)
 
-  toasts.show("Your finds and scores couldn't be saved on this device.", kind: :error, duration: 0s)
+// A slot's own notice would come up over the shells in the middle of a take, and a toast waits.
+task mind_saving {
+  run while @saved.has_failed or @stranger_take.has_failed or @gulch_take.has_failed or @express_take.has_failed
+
+  toasts.show("Your finds, scores and takes couldn't be saved on this device.", kind: :error, duration: 0s)
 }
 
 pub live creatures = @saved.value.creatures
@@ -30,4 +37,24 @@ pub fn note_score(scene: Scene, score: Int) {
   @saved.change(
     it => it.best_scores[scene.name] = max(score, it.best_scores.get(scene.name) else 0)
   )
+}
+
+pub fn last_take(scene: Scene) -> Take? {
+  stored = match scene {
+    :stranger => @stranger_take.value
+    :gulch => @gulch_take.value
+    :express => @express_take.value
+  }
+
+  Take { scene, track: try stored.track(scene.reel().length) }
+}
+
+pub fn keep_take(finished: Take) {
+  if finished.track.taps.is_empty() { return }
+  stored = KeptTake { taps: finished.track.taps }
+  match finished.scene {
+    :stranger => @stranger_take.set(stored)
+    :gulch => @gulch_take.set(stored)
+    :express => @express_take.set(stored)
+  }
 }

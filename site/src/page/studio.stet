@@ -183,6 +183,7 @@ fn end_reel() {
 fn finish_take() {
   screen(@current_take, :player)
   if @review is some(review) { progress.note_score(@scene, review.tally.score()) }
+  progress.keep_take(@current_take)
 }
 
 // The latest taps go back with the film, so that the listener isn't interrupted.
