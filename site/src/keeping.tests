@@ -131,3 +131,62 @@ test "a take that can't be saved is screened with a notice, and the saved one st
   tab.reload()
   expect kept_taps(tab, scene) == [1200]
 }
+
+type Ending = finish | retake | hide_at_the_end | cut | drop
+type Times = List<u16> where it.size <= 3
+data Attempt { is_in_second_tab: Bool, scene: Scene, times: Times, ending: Ending, reloads: Bool }
+type Attempts = List<Attempt> where it.size <= 3
+
+test "in every tab, a scene's last take is the latest that was finished" (attempts: Attempts) {
+  set_time_limit(120s)
+  tabs = [open_page(), open_page()]
+  for tab in tabs { tab.set_frame_rate(1) }
+  var latest = Scene.all.map(_ => List<Int>())
+  for attempt in attempts {
+    tab = if attempt.is_in_second_tab { tabs[1] } else { tabs[0] }
+    taps = attempt.times.map(time => Int(time) % 20_000).sorted()
+    tab.click("Record {attempt.scene.title}")
+    var now = -3000
+    for tap in taps {
+      play(tab, [tap - now], 1)
+      now = tap
+    }
+
+    length = attempt.scene.reel().length
+    end = match attempt.ending {
+      :cut | :drop => now
+      :hide_at_the_end => length - 500
+      :finish | :retake => length + 1500
+    }
+
+    wait(Duration.from_ms(end - now))
+    if attempt.ending is :drop | :hide_at_the_end {
+      tab.hide()
+      tab.show()
+    }
+
+    if attempt.ending == :retake { tab.press("r") }
+    if attempt.reloads { leave_and_reload(tab) } else { tab.press("escape") }
+    if attempt.ending is not :cut | :drop and not taps.is_empty() {
+      latest[Int(attempt.scene)] = taps
+    }
+  }
+
+  for tab in tabs {
+    expect Scene.all.map(scene => kept_taps(tab, scene)) == latest
+  }
+}
+
+test "two tabs that finish together keep both their takes" {
+  (first, second) = (open_page(), open_page())
+  first.click("Record The Night Express")
+  wait(1140ms)
+  second.click("Record The Stranger")
+  play(first, [4200], 1)
+  second.press("f")
+  wait(32s)
+  for tab in [first, second] {
+    tab.press("escape")
+    expect kept_taps(tab, :express) == [2340] and kept_taps(tab, :stranger) == [1200]
+  }
+}
