@@ -12,7 +12,7 @@ h2 { margin: 0; color: var(--brass); font-size: 1.05rem }
 p { margin: 0; color: var(--muted-foreground) }
 progress { width: 100% }
 .scene-row { display: flex; flex-wrap: wrap; align-items: center; justify-content: flex-end; gap: 0.2rem 0.7rem; width: 100% }
-.scene { flex: auto; justify-content: flex-start }
+.scene { flex: auto; justify-content: flex-start; max-width: 100% }
 /* Where room is short, it takes two lines before it drops below its scene. */
 .last-take { flex: 100 min-content; max-width: max-content; line-height: 1.1; white-space: normal }
 .best { margin-inline-start: auto; font-weight: 400 }
