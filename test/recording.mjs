@@ -12,6 +12,7 @@ export async function recordSounds(open, address, steps) {
   const start = await tab.run("microphone.now()")
   const key = (type, key, code) => tab.send("Input.dispatchKeyEvent", { type, key, code })
   await steps({
+    run: tab.run,
     wait: (...times) => tab.run(`microphone.wait(${times})`),
     waitWithoutFrames: time => tab.run(`microphone.waitWithoutFrames(${time})`),
     setWakingTime: time => tab.run(`microphone.setWakingTime(${time})`),

@@ -29,7 +29,10 @@ pub fn press_key(event: KeyEvent) {
 
   if event.repeat { return }
   commands = @available.map(it => shortcuts.Command { id: it, label: it.label, keys: it.keys })
-  if @listener.press(event, commands) is some(command) { run(command) }
+
+  // The page's only field is a link that can't be typed in, so the keys work there too.
+  press = KeyEvent { ..event, in_text_field: false }
+  if @listener.press(press, commands) is some(command) { run(command) }
 }
 
 fn run(command: Command) {

@@ -5,7 +5,7 @@ import ../review/matching { tolerance }
 import ../review/remarks { evidence, verdict }
 import ./commands { CommandButton }
 import ./projector
-import ./sharing
+import ./sharing { CopyLink }
 import ./studio
 import ./transport { Transport, timecode }
 
@@ -44,7 +44,7 @@ view Verdict(review: Review) {
         if studio.scene.next() is some(next) {
           <button on.click={studio.record(next)}>"Next scene"</button>
         }
-        <button on.click={sharing.copy_link()}><Icon name={icons.link}/>"Copy link"</button>
+        <CopyLink/>
       } else {
         <CommandButton command={:try_it}/>
       }

@@ -1,18 +1,35 @@
 // Sends a take as a link, and opens one that was sent.
 import browser
+import icons { Icon }
 import router
 import widgets/toasts
 import ../review/link { read_take }
 import ./studio
 
-pub action copy_link() {
-  skip if running
+pub view CopyLink() {
+  var uncopied: Text? = none
 
-  query = studio.current_take.query()
-  if await Clipboard.write(window.location.origin + window.location.pathname + query) {
-    toasts.show("The link is copied. It plays this take.", kind: :success)
-  } else {
-    toasts.show("This browser wouldn't copy the link.", kind: :error)
+  action copy_link() {
+    skip if running
+
+    link = window.location.origin + window.location.pathname + studio.current_take.query()
+    if await Clipboard.write(link) {
+      @uncopied = none
+      toasts.show("The link is copied. It plays this take.", kind: :success)
+    } else {
+      @uncopied = link
+      Window.focus("uncopied")
+      await next_draw()
+      document.element("textarea#uncopied").select()
+    }
+  }
+
+  <button on.click={copy_link()}><Icon name={icons.link}/>"Copy link"</button>
+  if @uncopied is some(link) {
+    <label>
+      "This browser wouldn't copy the link, so copy it from here."
+      <textarea id="uncopied" readonly value={link}></textarea>
+    </label>
   }
 }
 

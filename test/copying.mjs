@@ -1,0 +1,81 @@
+#!/usr/bin/env node
+// Tries "Copy link" in a browser that won't copy, which a page test can't be given.
+import assert from "node:assert/strict"
+import { withChromium } from "./chromium.mjs"
+import { recordSounds } from "./recording.mjs"
+
+const refuseToCopy = `navigator.clipboard.writeText = () => Promise.reject(new DOMException("No.", "NotAllowedError"))`
+const removeClipboard = "delete Navigator.prototype.clipboard; document.execCommand = () => false"
+
+const click = (tab, label) => tab.until(`[...document.querySelectorAll("button, a")]
+  .find(control => control.innerText.includes("${label}")).click(), true`)
+
+async function theShownLinkPlaysTheTake(open) {
+  const walk = Array.from({ length: 20 }, (_, i) => 1200 + 450 * i)
+  let link
+  await recordSounds(open, "/", async page => {
+    await page.run(refuseToCopy)
+    await page.click("Record The Stranger")
+    let now = -3000
+    for (const tap of walk) {
+      // The microphone's clock moves 4 ms at a time, so a press may reach the page 2 ms late.
+      const age = tap % 4
+      await page.wait(tap + age - now, 252)
+      now = tap + age
+      await page.setEventAge(age)
+      await page.press("f")
+    }
+
+    await page.wait(23_000, 252)
+    await page.click("Copy link")
+    await page.wait(10_000, 252)
+    link = await page.run("getSelection().toString()")
+    await page.click("Retake")
+    await page.wait(100)
+    assert.equal(await page.run(`document.querySelectorAll("textarea, .toast").length`), 0)
+  })
+
+  const sounds = await recordSounds(open, `/${new URL(link).search}`, async page => {
+    await page.click("Play")
+    await page.wait(10_500, 252)
+  })
+  assert.deepEqual(sounds.map(sound => sound.film), walk)
+}
+
+async function theLongestLinkIsSelectedEachTime(open) {
+  const taps = Array.from({ length: 4000 }, (_, i) => Math.floor(i * 9.39))
+  const tab = await open("/", `${removeClipboard}; localStorage.clear(); localStorage["take/gulch"] = '{"taps":[${taps}]}'`)
+  await click(tab, "Last take")
+  const link = `${await tab.run("location.origin")}/?taps=${taps.join("-")}&scene=gulch`
+  for (let asked = 0; asked < 2; asked++) {
+    await click(tab, "Copy link")
+    assert.equal(await tab.until("document.activeElement == uncopied && getSelection().toString()"), link)
+    await tab.run("uncopied.setSelectionRange(0, 0)")
+  }
+
+  await tab.close()
+}
+
+// The friend's take has the same taps as the player's, so only the artist tells them apart.
+async function theLinkGoesOnLeaving(open, way) {
+  const tab = await open("/?taps=1200&scene=stranger", `${refuseToCopy}; localStorage["take/stranger"] = '{"taps":[1200]}'`)
+  const press = key => tab.send("Input.dispatchKeyEvent", { type: "keyDown", key })
+  for (const label of ["of 12 found", "Rehearse", "Last take", "Copy link"]) await click(tab, label)
+  await tab.until("document.activeElement == uncopied")
+
+  if (way == "Back") await tab.run("history.back()")
+  else if (way == "r" || way == "Escape") await press(way)
+  else await click(tab, way)
+  await tab.until(`document.activeElement.id == "${way == "Back" ? "play" : "shells"}" && !window.uncopied`)
+
+  await press("Escape")
+  await click(tab, "Last take")
+  await tab.until(`document.body.innerText.includes("Your take") && !window.uncopied`)
+  await tab.close()
+}
+
+await withChromium(async open => {
+  await theShownLinkPlaysTheTake(open)
+  await theLongestLinkIsSelectedEachTime(open)
+  for (const way of ["Retake", "Next scene", "Rehearse", "r", "Escape", "Back"]) await theLinkGoesOnLeaving(open, way)
+})
