@@ -74,8 +74,20 @@ async function theLinkGoesOnLeaving(open, way) {
   await tab.close()
 }
 
+// A browser may ask the person first, and so refuse only after they've moved on.
+async function aLateRefusalShowsNothing(open) {
+  const tab = await open("/", `localStorage["take/stranger"] = '{"taps":[1200]}'
+    navigator.clipboard.writeText = () => new Promise((_, reject) => window.refuse = reject)`)
+  for (const label of ["Last take", "Copy link", "Rehearse", "Last take"]) await click(tab, label)
+  const before = await tab.until("window.play && document.body.innerText")
+  await tab.run(`refuse(new DOMException("No.", "NotAllowedError")), new Promise(done => setTimeout(done, 500))`)
+  assert.equal(await tab.run("document.body.innerText"), before)
+  await tab.close()
+}
+
 await withChromium(async open => {
   await theShownLinkPlaysTheTake(open)
   await theLongestLinkIsSelectedEachTime(open)
   for (const way of ["Retake", "Next scene", "Rehearse", "r", "Escape", "Back"]) await theLinkGoesOnLeaving(open, way)
+  await aLateRefusalShowsNothing(open)
 })

@@ -8,6 +8,7 @@ import ./studio
 
 pub view CopyLink() {
   var uncopied: Text? = none
+  var refusals = 0
 
   action copy_link() {
     skip if running
@@ -18,17 +19,16 @@ pub view CopyLink() {
       toasts.show("The link is copied. It plays this take.", kind: :success)
     } else {
       @uncopied = link
-      Window.focus("uncopied")
-      await next_draw()
-      document.element("textarea#uncopied").select()
+      @refusals += 1
     }
   }
 
   <button on.click={copy_link()}><Icon name={icons.link}/>"Copy link"</button>
   if @uncopied is some(link) {
-    <label>
+    // Each refusal draws the field afresh, which selects it again.
+    <label key={@refusals}>
       "This browser wouldn't copy the link, so copy it from here."
-      <textarea id="uncopied" readonly value={link}></textarea>
+      <textarea id="uncopied" readonly autofocus value={link} on.mount={element.select()}></textarea>
     </label>
   }
 }
