@@ -47,7 +47,9 @@ view SceneList() {
 
   <section class="after">
     <h2>"Then record a scene"</h2>
-    for scene in Scene.all { <SceneRow scene={scene} is_suggested={scene == @suggested}/> }
+    for scene in Scene.all {
+      <SceneRow scene={scene} is_suggested={scene == @suggested}/>
+    }
   </section>
 }
 

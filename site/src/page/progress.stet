@@ -19,9 +19,16 @@ live express_take = storage.slot("take/express", KeptTake {}, shows_notice: fals
 
 // A slot's own notice would come up over the shells in the middle of a take, and a toast waits.
 task mind_saving {
-  run while @saved.has_failed or @stranger_take.has_failed or @gulch_take.has_failed or @express_take.has_failed
+  run while @saved.has_failed
+    or @stranger_take.has_failed
+    or @gulch_take.has_failed
+    or @express_take.has_failed
 
-  toasts.show("Your finds, scores and takes couldn't be saved on this device.", kind: :error, duration: 0s)
+  toasts.show(
+    "Your finds, scores and takes couldn't be saved on this device.",
+    kind: :error,
+    duration: 0s,
+  )
 }
 
 pub live creatures = @saved.value.creatures

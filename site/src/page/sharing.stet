@@ -28,7 +28,13 @@ pub view CopyLink() {
     // Each refusal draws the field afresh, which selects it again.
     <label key={@refusals}>
       "This browser wouldn't copy the link, so copy it from here."
-      <textarea id="uncopied" readonly autofocus value={link} on.mount={element.select()}></textarea>
+      <textarea
+        id="uncopied"
+        readonly
+        autofocus
+        value={link}
+        on.mount={element.select()}
+      ></textarea>
     </label>
   }
 }
@@ -39,7 +45,8 @@ pub fn open_link() {
   if scene is none and taps is none { return }
   if scene is some(name) and taps is some(text) and read_take(name, text) is some(sent) {
     // A take that's showing carries on, as it should through the link to the menagerie.
-    is_showing = studio.phase == :screening and studio.artist == :friend and studio.current_take == sent
+    is_showing =
+      studio.phase == :screening and studio.artist == :friend and studio.current_take == sent
     if not is_showing { studio.open_take(sent, :friend) }
     await until studio.phase != :screening
   } else {
