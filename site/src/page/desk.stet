@@ -66,7 +66,9 @@ view SceneRow(scene: Scene, is_suggested: Bool) {
       if progress.best_score(scene) is some(best) { <span class="best">"Best {best}%"</span> }
     </button>
     if progress.last_take(scene) is some(last) {
-      <button class="link last-take" on.click={studio.open_take(last, :player)}>"Last take"</button>
+      <button class="link last-take" on.click={studio.open_take(scene, last, :player)}>
+        "Last take"
+      </button>
     }
   </div>
 }

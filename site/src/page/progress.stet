@@ -5,7 +5,7 @@ import widgets/toasts
 import ../film/scenes { Scene }
 import ../listener/species { Species }
 import ../review/kept { KeptTake }
-import ../review/link { Take }
+import ../review/tape { Tape }
 
 data Progress { creatures: List<Species> = [], best_scores: Map<Text, Int> = Map() }
 Progress is Json
@@ -46,20 +46,20 @@ pub fn note_score(scene: Scene, score: Int) {
   )
 }
 
-pub fn last_take(scene: Scene) -> Take? {
+pub fn last_take(scene: Scene) -> Tape? {
   stored = match scene {
     :stranger => @stranger_take.value
     :gulch => @gulch_take.value
     :express => @express_take.value
   }
 
-  Take { scene, track: try stored.track(scene.reel().length) }
+  stored.tape(scene.reel().length)
 }
 
-pub fn keep_take(finished: Take) {
-  if finished.track.taps.is_empty() { return }
-  stored = KeptTake { taps: finished.track.taps }
-  match finished.scene {
+pub fn keep_take(scene: Scene, tape: Tape) {
+  if tape.recorded.taps.is_empty() { return }
+  stored = KeptTake(tape)
+  match scene {
     :stranger => @stranger_take.set(stored)
     :gulch => @gulch_take.set(stored)
     :express => @express_take.set(stored)

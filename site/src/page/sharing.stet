@@ -4,6 +4,7 @@ import icons { Icon }
 import router
 import widgets/toasts
 import ../review/link { read_take }
+import ../review/tape { Tape }
 import ./studio
 
 pub view CopyLink() {
@@ -47,7 +48,10 @@ pub fn open_link() {
     // A take that's showing carries on, as it should through the link to the menagerie.
     is_showing =
       studio.phase == :screening and studio.artist == :friend and studio.current_take == sent
-    if not is_showing { studio.open_take(sent, :friend) }
+    if not is_showing {
+      studio.open_take(sent.scene, Tape { recorded: sent.track }, :friend)
+    }
+
     await until studio.phase != :screening
   } else {
     toasts.show("That link is damaged, so its take can't be shown.", kind: :error)

@@ -6,6 +6,7 @@ import ../listener/listener { imagine_at }
 import ../review/director
 import ../review/link { Take }
 import ../review/sync { compare }
+import ../review/tape { Tape }
 import ../sound/speaker { Speaker }
 import ../track { Track }
 import ./progress
@@ -30,10 +31,13 @@ pub var artist = Artist.player
 pub var phase = Phase.rehearsing
 pub var practice_gait = Gait.walk
 pub var scene = Scene.stranger
-pub var track = Track()
+pub var tape = Tape {}
 
 // When the shells were last struck. That may be after the film's end, and so not in the track.
 var last_clop = 0
+
+// A rehearsal has no slip, and remembers taps from before its film looped.
+pub live track = if @phase == :rehearsing { @tape.recorded } else { @tape.track(@reel.length) }
 
 pub live current_take = Take { scene: @scene, track: @track }
 pub live reel = if @phase == :rehearsing { practice_reel(@practice_gait) } else { @scene.reel() }
@@ -52,7 +56,7 @@ pub fn clop(stamp: F64) {
   wake_speaker()
   time = projector.time_at(stamp)
   @last_clop = time
-  if @phase == :rehearsing or 0 <= time <= @reel.length { @track.record(time) }
+  if @phase == :rehearsing or 0 <= time <= @reel.length { @tape.recorded.record(time) }
   projector.advance_to(stamp)
   if @dream is some(dream) { progress.note_creature(dream.species()) }
 }
@@ -72,27 +76,24 @@ pub fn record(chosen: Scene) {
   begin(:recording, from: -countdown)
 }
 
-fn screen(shown: Take, artist: Artist) {
+fn screen(scene: Scene, tape: Tape, artist: Artist) {
   seek(0)
   @phase = :screening
   @artist = artist
-  @scene = shown.scene
-  @track = shown.track
+  @scene = scene
+  @tape = tape
 }
 
 // It waits for Play, since a browser allows no sound before a press.
-pub fn open_take(shown: Take, artist: Artist) {
+pub fn open_take(scene: Scene, tape: Tape, artist: Artist) {
   offer_retake.stop()
-  screen(shown, artist)
+  screen(scene, tape, artist)
   Window.focus("play")
   Window.scroll_into_view("screens")
 }
 
 pub fn demonstrate() {
-  screen(
-    Take { scene: :stranger, track: Track(Scene.stranger.reel().footfall_times()) },
-    :professional,
-  )
+  screen(:stranger, Tape { recorded: Track(Scene.stranger.reel().footfall_times()) }, :professional)
   play(0)
   Window.scroll_into_view("screens")
 }
@@ -101,7 +102,7 @@ fn begin(next: Phase, from: Int = 0) {
   offer_retake.stop()
   pause()
   @phase = next
-  @track = Track()
+  @tape = Tape {}
   @last_clop = from
   projector.roll(from)
   Window.focus("shells")
@@ -181,15 +182,15 @@ fn end_reel() {
 }
 
 fn finish_take() {
-  screen(@current_take, :player)
+  screen(@scene, @tape, :player)
   if @review is some(review) { progress.note_score(@scene, review.tally.score()) }
-  progress.keep_take(@current_take)
+  progress.keep_take(@scene, @tape)
 }
 
 // The latest taps go back with the film, so that the listener isn't interrupted.
 fn loop_practice() {
   elapsed = projector.time
-  @track = Track(@track.taps.last_items(60).map(tap => tap - elapsed))
+  @tape.recorded = Track(@track.taps.last_items(60).map(tap => tap - elapsed))
   projector.rewind(elapsed)
 }
 
