@@ -74,6 +74,15 @@ async function theLinkGoesOnLeaving(open, way) {
   await tab.close()
 }
 
+async function theShownLinkFollowsAnEdit(open) {
+  const tab = await open("/", `${refuseToCopy}; localStorage["take/stranger"] = '{"taps":[1200]}'`)
+  for (const label of ["Last take", "Copy link"]) await click(tab, label)
+  await tab.until(`uncopied.value.endsWith("/?taps=1200&scene=stranger")`)
+  await click(tab, "Later")
+  await tab.until(`uncopied.value.endsWith("/?taps=1210&scene=stranger")`)
+  await tab.close()
+}
+
 // A browser may ask the person first, and so refuse only after they've moved on.
 async function aLateRefusalShowsNothing(open) {
   const tab = await open("/", `localStorage["take/stranger"] = '{"taps":[1200]}'
@@ -89,5 +98,6 @@ await withChromium(async open => {
   await theShownLinkPlaysTheTake(open)
   await theLongestLinkIsSelectedEachTime(open)
   for (const way of ["Retake", "Next scene", "Rehearse", "r", "Escape", "Back"]) await theLinkGoesOnLeaving(open, way)
+  await theShownLinkFollowsAnEdit(open)
   await aLateRefusalShowsNothing(open)
 })

@@ -1,5 +1,7 @@
+import json
 import test_tabs { BrowserTab, becomes_true, css, open_tab, wait }
 import ./film/scenes { Scene }
+import ./review/kept { KeptTake }
 import ./track { Cue }
 import ./sound/speaker { Speaker }
 
@@ -49,4 +51,27 @@ pub fn record_take(tab: BrowserTab, taps: [Int], scene: Scene = :stranger) {
   // The film has to end, and the shells have to be still for two seconds.
   wait(Duration.from_ms(max(scene.reel().length - now, 2000)))
   expect becomes_true(1s, () => tab.is_visible("Pause"))
+}
+
+// Opens a take of The Stranger as its last take, which is quicker than recording it.
+pub fn open_kept(taps: [Int], slip: Int = 0) -> BrowserTab {
+  tab = open_page()
+  tab.store(:local, "take/stranger", json.encode(KeptTake { taps, slip }))
+  tab.click("Last take")
+  tab
+}
+
+// This leaves the screening first, since a fake speaker can't be hushed as its tab unloads.
+pub fn reopen_last_take(tab: BrowserTab) {
+  tab.press("escape")
+  tab.reload()
+  tab.click("Last take")
+}
+
+// The clops in the link that "Copy link" gives.
+pub fn linked_taps(tab: BrowserTab) -> List<Int> {
+  tab.click("Copy link")
+  (_, some(query)) = (tab.copied() else "").cut_text("?taps=") else panic("no link was copied")
+  (taps, _) = query.cut('&')
+  taps.split('-').list().filter_map(tap => tap.to_int())
 }

@@ -4,6 +4,7 @@ import ../review/director { Note, Review }
 import ../review/matching { tolerance }
 import ../review/remarks { evidence, verdict }
 import ./commands { CommandButton }
+import ./cutting { CuttingBench }
 import ./projector
 import ./sharing { CopyLink }
 import ./studio
@@ -13,6 +14,7 @@ pub view Screening(review: Review) {
   live current_start = review.note_at(projector.time)?.passage.start
 
   <Transport/>
+  if studio.can_edit { <CuttingBench/> }
   <div class="screening">
     <Verdict review={review}/>
     <section>

@@ -8,24 +8,25 @@ import ../review/tape { Tape }
 import ./studio
 
 pub view CopyLink() {
+  // The page's address, once the browser has refused. The rest of the link follows any edits.
   var uncopied: Text? = none
   var refusals = 0
 
   action copy_link() {
     skip if running
 
-    link = window.location.origin + window.location.pathname + studio.current_take.query()
-    if await Clipboard.write(link) {
+    address = window.location.origin + window.location.pathname
+    if await Clipboard.write(address + studio.current_take.query()) {
       @uncopied = none
       toasts.show("The link is copied. It plays this take.", kind: :success)
     } else {
-      @uncopied = link
+      @uncopied = address
       @refusals += 1
     }
   }
 
   <button on.click={copy_link()}><Icon name={icons.link}/>"Copy link"</button>
-  if @uncopied is some(link) {
+  if @uncopied is some(address) {
     // Each refusal draws the field afresh, which selects it again.
     <label key={@refusals}>
       "This browser wouldn't copy the link, so copy it from here."
@@ -33,7 +34,7 @@ pub view CopyLink() {
         id="uncopied"
         readonly
         autofocus
-        value={link}
+        value={address + studio.current_take.query()}
         on.mount={element.select()}
       ></textarea>
     </label>

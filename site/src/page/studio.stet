@@ -44,6 +44,8 @@ pub live reel = if @phase == :rehearsing { practice_reel(@practice_gait) } else 
 pub live sync = compare(@track.taps, @reel.footfall_times())
 pub live review = if @phase == :screening { some(director.review(@reel, @track)) } else { none }
 
+pub live can_edit = @phase == :screening and @artist == :player and not @tape.recorded.taps.is_empty()
+
 live latest_tap: Int? = @track.taps.get(@track.count_by(projector.time) - 1)
 
 // This follows the latest tap and not the time, so that it isn't worked out again for each frame.
@@ -183,8 +185,25 @@ fn end_reel() {
 
 fn finish_take() {
   screen(@scene, @tape, :player)
+  keep_take()
+}
+
+fn keep_take() {
   if @review is some(review) { progress.note_score(@scene, review.tally.score()) }
   progress.keep_take(@scene, @tape)
+}
+
+pub fn slip_by(amount: Int) {
+  slipped = @tape.slipped_by(amount) else return
+  pause()
+  revise(slipped)
+}
+
+fn revise(edited: Tape) {
+  if not @can_edit { panic("only the player's own take offers edits") }
+
+  @tape = edited
+  keep_take()
 }
 
 // The latest taps go back with the film, so that the listener isn't interrupted.
