@@ -17,8 +17,8 @@ with Speaker = WebSpeaker {}
 // Only one action starts a track, so that stopping that one is enough to keep the speaker quiet.
 claim never uses Speaker.play except [studio.play]
 
-// Only the end of the player's own recording, or an edit, replaces a kept take.
-claim never uses progress.keep_take except [studio.finish_take, studio.revise]
+// Only the end of the player's own recording, an edit or an undo replaces a kept take.
+claim never uses progress.keep_take except [studio.finish_take, studio.revise, studio.undo_edit]
 
 task open_studio { projector.roll(0) }
 

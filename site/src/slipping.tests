@@ -43,6 +43,10 @@ test "the track slips 30 times either way and no more, and the button keeps the 
   expect tab.is_disabled(label) and tab.is_focused(label) and text_of(tab, "#slip") == slip
   tab.press("enter")
   expect text_of(tab, "#slip") == slip
+
+  // The press that did nothing wasn't a step.
+  tab.click("Undo")
+  expect text_of(tab, "#slip") == slip.replace("300", "290")
 }
 
 test "slipping pauses the screening where it is, and Play goes on with the slipped track" {
@@ -97,5 +101,5 @@ test "a friend's take, the professional's and one with no clops can't be edited"
   }
 
   expect tab.is_visible("The director's notes")
-  for label in ["Earlier", "Later"] { expect tab.is_visible(label) == (whose == "own") }
+  for label in ["Earlier", "Later", "Undo"] { expect tab.is_visible(label) == (whose == "own") }
 }

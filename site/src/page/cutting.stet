@@ -1,4 +1,4 @@
-// The controls that slip the player's own take.
+// The controls that slip the player's own take, and undo its edits.
 import icons { Icon }
 import ../review/tape { slip_step }
 import ./studio
@@ -28,5 +28,9 @@ pub view CuttingBench() {
         <Icon name={icons.chevron_right}/>
       </button>
     </div>
+    <button aria-disabled={not studio.can_undo} on.click={studio.undo_edit()}>
+      <Icon name={icons.undo_2}/>
+      "Undo"
+    </button>
   </div>
 }

@@ -1,4 +1,5 @@
 // What's going on in the studio: a rehearsal, the recording of a take, or a screening of one.
+import extra/undo
 import widgets/toasts
 import ../film/gait { Gait }
 import ../film/scenes { Scene, practice_reel }
@@ -33,6 +34,9 @@ pub var practice_gait = Gait.walk
 pub var scene = Scene.stranger
 pub var tape = Tape {}
 
+// The tape as it was before each edit of the take that's showing.
+var history = undo.History<Tape>.new(max_steps: Size.max_items())
+
 // When the shells were last struck. That may be after the film's end, and so not in the track.
 var last_clop = 0
 
@@ -45,6 +49,8 @@ pub live sync = compare(@track.taps, @reel.footfall_times())
 pub live review = if @phase == :screening { some(director.review(@reel, @track)) } else { none }
 
 pub live can_edit = @phase == :screening and @artist == :player and not @tape.recorded.taps.is_empty()
+
+pub live can_undo = @history.can_undo()
 
 live latest_tap: Int? = @track.taps.get(@track.count_by(projector.time) - 1)
 
@@ -89,6 +95,7 @@ fn screen(scene: Scene, tape: Tape, artist: Artist) {
 // It waits for Play, since a browser allows no sound before a press.
 pub fn open_take(scene: Scene, tape: Tape, artist: Artist) {
   offer_retake.stop()
+  @history.clear()
   screen(scene, tape, artist)
   Window.focus("play")
   Window.scroll_into_view("screens")
@@ -105,6 +112,7 @@ fn begin(next: Phase, from: Int = 0) {
   pause()
   @phase = next
   @tape = Tape {}
+  @history.clear()
   @last_clop = from
   projector.roll(from)
   Window.focus("shells")
@@ -202,7 +210,17 @@ pub fn slip_by(amount: Int) {
 fn revise(edited: Tape) {
   if not @can_edit { panic("only the player's own take offers edits") }
 
+  if edited == @tape { return }
+  @history.record(@tape)
   @tape = edited
+  keep_take()
+}
+
+pub fn undo_edit() {
+  var restored = @tape
+  if not @history.undo(edit restored) { return }
+  @tape = restored
+  pause()
   keep_take()
 }
 
