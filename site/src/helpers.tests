@@ -19,6 +19,9 @@ pub SilentSpeaker is Speaker {
 // The Stranger's walk, dead on. That's 20 of its 90 footfalls, which scores 22%.
 pub const walk = List.filled_by(20, i => 1200 + 450 * i)
 
+// A clop on each of The Stranger's footfalls.
+pub const perfect = Scene.stranger.reel().footfall_times()
+
 pub fn text_of(tab: BrowserTab, selector: Str) -> Text { tab.texts(css(selector)).join("|") }
 
 // Goes round these gaps so many times, with a press after each.

@@ -1,7 +1,7 @@
 // Slipping a take's track.
 import test_tabs { BrowserTab, css, wait }
 import ./helpers { SilentSpeaker, linked_taps, open_kept, open_page, record_take }
-import ./helpers { reopen_last_take, text_of, walk }
+import ./helpers { perfect, reopen_last_take, text_of, walk }
 import ./sound/speaker { Speaker }
 
 with test_tabs, Speaker = SilentSpeaker {}
@@ -101,5 +101,42 @@ test "a friend's take, the professional's and one with no clops can't be edited"
   }
 
   expect tab.is_visible("The director's notes")
-  for label in ["Earlier", "Later", "Undo"] { expect tab.is_visible(label) == (whose == "own") }
+  for label in ["Earlier", "Later", "Line it up", "Undo"] {
+    expect tab.is_visible(label) == (whose == "own")
+  }
+}
+
+test "a late track is lined up on the director's advice, and that can be undone" {
+  tab = open_page()
+  record_take(tab, perfect.map(tap => tap + 200))
+  expect figures(tab) == ["No slip", "35%"]
+  expect text_of(tab, "#advice") == "Your track is 200 ms late. Lined up, it would score 100%."
+  tab.click("Line it up")
+  expect figures(tab) == ["200 ms earlier", "100%"] and linked_taps(tab) == perfect
+  expect tab.count(css("#advice")) == 0 and tab.is_visible("Play")
+
+  tab.click("Undo")
+  expect figures(tab) == ["No slip", "35%"]
+  reopen_last_take(tab)
+  expect figures(tab) == ["No slip", "35%"]
+  tab.press("escape")
+  expect text_of(tab, ".best") == "Best 100%"
+}
+
+test "a small gain gets no advice, and lining up twice is one step" {
+  tab = open_page()
+  record_take(tab, [1425])
+  expect figures(tab) == ["No slip", "0%"] and tab.count(css("#advice")) == 0
+  click_times(tab, "Line it up", 2)
+  expect figures(tab) == ["210 ms earlier", "1%"] and linked_taps(tab) == [1215]
+  tab.click("Undo")
+  expect figures(tab) == ["No slip", "0%"] and tab.is_disabled("Undo")
+}
+
+test "the advice follows the slip, and isn't given about a friend's take" {
+  late = perfect.map(tap => tap + 200)
+  tab = open_kept(late, slip: -290)
+  expect text_of(tab, "#advice") == "Your track is 90 ms early. Lined up, it would score 100%."
+  friend = open_page("/?taps={late.map(tap => "{tap}").join("-")}&scene=stranger")
+  expect text_of(friend, "#score") == "35%" and friend.count(css("#advice")) == 0
 }

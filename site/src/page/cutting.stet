@@ -28,6 +28,7 @@ pub view CuttingBench() {
         <Icon name={icons.chevron_right}/>
       </button>
     </div>
+    <button on.click={studio.line_up()}><Icon name={icons.magnet}/>"Line it up"</button>
     <button aria-disabled={not studio.can_undo} on.click={studio.undo_edit()}>
       <Icon name={icons.undo_2}/>
       "Undo"

@@ -7,6 +7,8 @@ h2 { margin: 0; color: var(--brass); font-size: 1.05rem }
 .result strong { font: 700 3.2rem/1 var(--font-heading) }
 .result q { font: italic 1.35rem/1.2 var(--font-heading) }
 .result p { margin: 0; color: var(--muted-foreground) }
+#advice { display: flex; gap: 0.6rem; margin: 0; font: italic 1.05rem/1.3 var(--font-heading) }
+#advice :global(svg) { flex: none; margin-top: 0.2rem; color: var(--brass) }
 
 ol { display: grid; grid-template-columns: repeat(auto-fill, minmax(min(100%, 22rem), 1fr)); gap: 0.3rem; margin: 0; padding: 0; list-style: none }
 li { margin: 0 }

@@ -40,6 +40,9 @@ view Verdict(review: Review) {
         <p id="totals">{evidence(review.tally)}</p>
       </div>
     </div>
+    if studio.best_lineup?.advice(studio.tape.slip, @score) is some(advice) {
+      <p id="advice"><Icon name={icons.megaphone}/>{advice}</p>
+    }
     <div class="row">
       if studio.artist == :player {
         <CommandButton command={:retake} class="primary"/>

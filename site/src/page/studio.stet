@@ -5,6 +5,7 @@ import ../film/gait { Gait }
 import ../film/scenes { Scene, practice_reel }
 import ../listener/listener { imagine_at }
 import ../review/director
+import ../review/lineup
 import ../review/link { Take }
 import ../review/sync { compare }
 import ../review/tape { Tape }
@@ -51,6 +52,10 @@ pub live review = if @phase == :screening { some(director.review(@reel, @track))
 pub live can_edit = @phase == :screening and @artist == :player and not @tape.recorded.taps.is_empty()
 
 pub live can_undo = @history.can_undo()
+
+// This follows the recorded taps and not the slip, so that it isn't worked out again for each slip.
+live recorded = @tape.recorded
+pub live best_lineup = if @can_edit { some(lineup.line_up(@recorded, @reel)) } else { none }
 
 live latest_tap: Int? = @track.taps.get(@track.count_by(projector.time) - 1)
 
@@ -205,6 +210,10 @@ pub fn slip_by(amount: Int) {
   slipped = @tape.slipped_by(amount) else return
   pause()
   revise(slipped)
+}
+
+pub fn line_up() {
+  if @best_lineup is some(best) { slip_by(best.slip - @tape.slip) }
 }
 
 fn revise(edited: Tape) {

@@ -50,10 +50,7 @@ pub fn review(reel: Reel, track: Track) -> Review {
     notes.push(Note { ..note, words: reworded(note.remark, note.words, repeats) })
   }
 
-  Review {
-    tally: Tally { offsets: sync.offsets, strays: sync.is_stray.count(is_stray => is_stray) },
-    notes,
-  }
+  Review { tally: sync.tally(), notes }
 }
 
 fn note_on(reel: Reel, track: Track, sync: Sync, index: Int) -> Note {

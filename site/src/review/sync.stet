@@ -1,6 +1,6 @@
 // How a track lines up with the footfalls, seen from each side.
 import ./matching { earned, match_taps }
-import ./tally { credit }
+import ./tally { Tally, credit }
 
 // `offsets` has how late each footfall's tap was, or none if it was missed. `is_stray` says of each
 // tap whether it was left without a footfall.
@@ -42,4 +42,8 @@ pub fn compare(taps: [Int], footfalls: [Int]) -> Sync {
   }
 
   Sync { offsets, is_stray }
+}
+
+pub fn Sync.tally(self) -> Tally {
+  Tally { offsets: @offsets, strays: @is_stray.count(is_stray => is_stray) }
 }

@@ -1,0 +1,51 @@
+// Finds the slip that suits a take best.
+import ../film/reel { Reel }
+import ../track { Track }
+import ./director { review }
+import ./sync { compare }
+import ./tape { Slip, Tape, most_slip, slip_step }
+
+// The director mentions a slip that would gain at least this many points.
+const worthwhile_gain = 10
+
+pub data Lineup { slip: Slip, score: Int }
+
+pub fn line_up(recorded: Track, reel: Reel) -> Lineup {
+  claim result.score == score_with(result.slip, recorded, reel)
+
+  // No slip scores more. A tie goes to the smaller slip, and then to the earlier.
+  claim every other: Slip {
+    result.is_as_good_as(other, score_with(other, recorded, reel))
+  }
+
+  var best = Lineup { slip: 0, score: score_with(0, recorded, reel) }
+  for steps in 1..=most_slip / slip_step {
+    for slip in [-steps * slip_step, steps * slip_step] {
+      score = score_with(slip, recorded, reel)
+      if score > best.score { best = Lineup { slip, score } }
+    }
+  }
+
+  best
+}
+
+// The director's advice on a track that has this slip and this score now.
+pub fn Lineup.advice(self, slip: Slip, score: Int) -> Text? {
+  claim (result is not none) == (@score >= score + 10)
+
+  if @score - score < worthwhile_gain { return none }
+  lag = slip - @slip
+  "Your track is {lag.abs()} ms {if lag > 0 { "late" } else { "early" }}. Lined up, it would score {@score}%."
+}
+
+// This leaves out the director's notes, which take most of a review's time.
+fn score_with(slip: Slip, recorded: Track, reel: Reel) -> Int {
+  claim result == review(reel, Tape { recorded, slip }.track(reel.length)).tally.score()
+
+  compare(Tape { recorded, slip }.track(reel.length).taps, reel.footfall_times()).tally().score()
+}
+
+spec fn Lineup.is_as_good_as(self, other: Int, score: Int) -> Bool {
+  if score != @score { return score < @score }
+  @slip.abs() < other.abs() or @slip.abs() == other.abs() and @slip <= other
+}
