@@ -14,8 +14,8 @@ import ./sound/speaker { Speaker, WebSpeaker }
 
 with Speaker = WebSpeaker {}
 
-// Only one action starts a track, so that stopping that one is enough to keep the speaker quiet.
-claim never uses Speaker.play except [studio.play]
+// Only two actions start a track, so that stopping those is enough to keep the speaker quiet.
+claim never uses Speaker.play except [studio.play, studio.play_guide]
 
 // Only the end of the player's own recording, an edit or an undo replaces a kept take.
 claim never uses progress.keep_take except [studio.finish_take, studio.revise, studio.undo_edit]

@@ -3,7 +3,7 @@ import test_tabs { BrowserTab, becomes_true, css, open_tab, wait }
 import ./film/scenes { Scene }
 import ./review/kept { KeptTake }
 import ./track { Cue }
-import ./sound/speaker { Speaker }
+import ./sound/speaker { Speaker, lead_time }
 
 // Tests read what was played from the port's calls.
 pub data SilentSpeaker {}
@@ -77,4 +77,17 @@ pub fn linked_taps(tab: BrowserTab) -> List<Int> {
   (_, some(query)) = (tab.copied() else "").cut_text("?taps=") else panic("no link was copied")
   (taps, _) = query.cut('&')
   taps.split('-').list().filter_map(tap => tap.to_int())
+}
+
+// Punches in on a note whose film starts at `from`, presses at these times, and waits for the film to
+// reach `until`.
+pub fn punch_in(tab: BrowserTab, note: Str, from: Int, presses: [Int], until: Int) {
+  tab.click("Punch in on {note}")
+  var now = from - lead_time
+  for press in presses {
+    play(tab, [press - now], 1)
+    now = press
+  }
+
+  wait(Duration.from_ms(until - now))
 }

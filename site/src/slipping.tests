@@ -101,6 +101,7 @@ test "a friend's take, the professional's and one with no clops can't be edited"
   }
 
   expect tab.is_visible("The director's notes")
+  expect tab.count(css("button", text: "Punch in")) == if whose == "own" { 7 } else { 0 }
   for label in ["Earlier", "Later", "Line it up", "Undo"] {
     expect tab.is_visible(label) == (whose == "own")
   }

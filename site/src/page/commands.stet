@@ -37,8 +37,9 @@ pub fn press_key(event: KeyEvent) {
 
 fn run(command: Command) {
   match command {
-    :retake | :try_it => studio.record(studio.scene)
-    :cut | :leave => studio.rehearse()
+    :retake | :try_it => studio.retake()
+    :cut => studio.cut()
+    :leave => studio.rehearse()
     :toggle => play_or_pause()
   }
 }

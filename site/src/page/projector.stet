@@ -25,7 +25,12 @@ pub fn rewind(amount: Int) {
   @zero += F64(amount)
 }
 
-pub fn time_at(stamp: F64) -> Int { (stamp - @zero).round().to_int_clamped() }
+pub fn time_at(stamp: F64) -> Int {
+  if @is_rolling { (stamp - @zero).round().to_int_clamped() } else { @time }
+}
+
+// `time` is as of the latest frame, and this is as of now.
+pub fn exact_time() -> Int { time_at(window.performance.now()) }
 
 // Events and frames can be stamped slightly out of order, and the film mustn't run backward.
 pub fn advance_to(stamp: F64) {

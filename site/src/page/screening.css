@@ -11,7 +11,8 @@ h2 { margin: 0; color: var(--brass); font-size: 1.05rem }
 #advice :global(svg) { flex: none; margin-top: 0.2rem; color: var(--brass) }
 
 ol { display: grid; grid-template-columns: repeat(auto-fill, minmax(min(100%, 22rem), 1fr)); gap: 0.3rem; margin: 0; padding: 0; list-style: none }
-li { margin: 0 }
+li { display: flex; align-items: center; gap: 0.3rem; margin: 0 }
+.punch { flex: none }
 .note {
   display: flex;
   align-items: flex-start;

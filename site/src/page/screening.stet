@@ -77,11 +77,19 @@ view NoteRow(note: Note, is_current: Bool) {
         </small>
       </span>
     </button>
+    if studio.can_edit {
+      <button
+        class="punch"
+        aria-label="Punch in on {note.passage.label()} at {timecode(note.passage.start)}"
+        on.click={studio.punch_in(note.passage)}
+      >
+        "Punch in"
+      </button>
+    }
   </li>
 }
 
-// This starts a little before the passage, to leave time to look up.
 fn watch(note: Note) {
-  studio.play(max(note.passage.start - 1000, 0))
+  studio.play(studio.run_up(note.passage))
   Window.scroll_into_view("screens")
 }

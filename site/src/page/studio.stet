@@ -1,12 +1,14 @@
-// What's going on in the studio: a rehearsal, the recording of a take, or a screening of one.
+// What's going on in the studio: a rehearsal, the recording of a take or a passage, or a screening.
 import extra/undo
 import widgets/toasts
 import ../film/gait { Gait }
+import ../film/reel { Passage }
 import ../film/scenes { Scene, practice_reel }
-import ../listener/listener { imagine_at }
+import ../listener/listener { imagine, imagine_at }
 import ../review/director
 import ../review/lineup
 import ../review/link { Take }
+import ../review/punch { Punch }
 import ../review/sync { compare }
 import ../review/tape { Tape }
 import ../sound/speaker { Speaker }
@@ -14,7 +16,7 @@ import ../track { Track }
 import ./progress
 import ./projector
 
-// A take begins with a title card, which counts down for this long.
+// A take begins with a title card, which counts down for this long. A punch-in has as long a lead.
 const countdown = 3000
 
 // A screening's controls take the place of the shells, so it waits this long after the last clop.
@@ -35,6 +37,9 @@ pub var practice_gait = Gait.walk
 pub var scene = Scene.stranger
 pub var tape = Tape {}
 
+// The punch-in that's being recorded. The tape isn't touched until that's finished.
+pub var punch: Punch? = none
+
 // The tape as it was before each edit of the take that's showing.
 var history = undo.History<Tape>.new(max_steps: Size.max_items())
 
@@ -42,7 +47,8 @@ var history = undo.History<Tape>.new(max_steps: Size.max_items())
 var last_clop = 0
 
 // A rehearsal has no slip, and remembers taps from before its film looped.
-pub live track = if @phase == :rehearsing { @tape.recorded } else { @tape.track(@reel.length) }
+pub live track =
+  if @phase == :rehearsing { @tape.recorded } else { (@punch?.tape() else @tape).track(@reel.length) }
 
 pub live current_take = Take { scene: @scene, track: @track }
 pub live reel = if @phase == :rehearsing { practice_reel(@practice_gait) } else { @scene.reel() }
@@ -57,21 +63,33 @@ pub live can_undo = @history.can_undo()
 live recorded = @tape.recorded
 pub live best_lineup = if @can_edit { some(lineup.line_up(@recorded, @reel)) } else { none }
 
-live latest_tap: Int? = @track.taps.get(@track.count_by(projector.time) - 1)
+live heard = @punch?.heard() else @track
+live latest_tap: Int? = @heard.taps.get(@heard.count_by(projector.time) - 1)
 
 // This follows the latest tap and not the time, so that it isn't worked out again for each frame.
-pub live dream = if @latest_tap is some(tap) { imagine_at(@track, tap) } else { none }
+pub live dream = if @latest_tap is some(tap) { imagine_at(@heard, tap) } else { none }
 
 // A tap is timed by its event's stamp, so neither the frame rate nor a busy page can move it.
 pub fn clop(stamp: F64) {
   if @phase == :screening { return }
-  Speaker.clop(@track.taps.size)
+  Speaker.clop(@heard.taps.size)
   wake_speaker()
   time = projector.time_at(stamp)
   @last_clop = time
-  if @phase == :rehearsing or 0 <= time <= @reel.length { @tape.recorded.record(time) }
   projector.advance_to(stamp)
-  if @dream is some(dream) { progress.note_creature(dream.species()) }
+
+  // A slip can put this clop ahead of the film, where the daydream hasn't got to yet.
+  if record_tap(time) and imagine(@heard.taps) is some(dream) {
+    progress.note_creature(dream.species())
+  }
+}
+
+// Returns whether a tap at this time counts.
+fn record_tap(time: Int) -> Bool {
+  if edit @punch is some(punch) { return punch.press(time) }
+  counts = @phase == :rehearsing or 0 <= time <= @reel.length
+  if counts { @tape.recorded.record(time) }
+  counts
 }
 
 pub action wake_speaker() {
@@ -89,12 +107,41 @@ pub fn record(chosen: Scene) {
   begin(:recording, from: -countdown)
 }
 
+pub fn punch_in(passage: Passage) {
+  pause()
+  started = Punch(@tape, @reel, passage)
+  @phase = :recording
+  @punch = started
+  @last_clop = passage.start - countdown
+  play_guide(started.guide(), passage.start - countdown)
+  show_shells()
+}
+
+pub fn retake() {
+  if @punch?.passage is some(passage) { punch_in(passage) } else { record(@scene) }
+}
+
+pub fn cut() {
+  if @punch?.passage is some(passage) { punch_out(passage) } else { rehearse() }
+}
+
+// Goes back to the screening of the take, paused.
+fn punch_out(passage: Passage) {
+  screen(@scene, @tape, :player)
+  seek(run_up(passage))
+  Window.focus("play")
+}
+
+// A passage is shown from a little before it, to leave time to look up.
+pub fn run_up(passage: Passage) -> Int { max(passage.start - 1000, 0) }
+
 fn screen(scene: Scene, tape: Tape, artist: Artist) {
   seek(0)
   @phase = :screening
   @artist = artist
   @scene = scene
   @tape = tape
+  @punch = none
 }
 
 // It waits for Play, since a browser allows no sound before a press.
@@ -117,9 +164,14 @@ fn begin(next: Phase, from: Int = 0) {
   pause()
   @phase = next
   @tape = Tape {}
+  @punch = none
   @history.clear()
   @last_clop = from
   projector.roll(from)
+  show_shells()
+}
+
+fn show_shells() {
   Window.focus("shells")
   Window.scroll_into_view("screens")
 }
@@ -161,10 +213,21 @@ pub action play(from: Int) {
   }
 }
 
+// Rolls the film for a punch-in, with the old clops that lead up to it.
+action play_guide(guide: Track, from: Int) {
+  restart if running
+
+  pause_at(from)
+  woken = await Speaker.wake()
+  projector.roll(from, after: speaker.lead_time)
+  if woken is not :timed_out { Speaker.play(guide.cues(from)) }
+}
+
 pub fn pause() { seek(projector.time) }
 
 pub fn seek(time: Int) {
   play.stop()
+  play_guide.stop()
   pause_at(time)
 }
 
@@ -177,7 +240,14 @@ task run_film {
   loop {
     now = await Window.next_frame()
     projector.advance_to(now)
-    if projector.is_rolling and projector.time >= @reel.length { end_reel() }
+    if not projector.is_rolling { continue }
+    if @punch is some(punch) {
+      if projector.time < max(punch.passage.end, @last_clop) + stillness { continue }
+      finish_punch(punch)
+      play(projector.time)
+    } else if projector.time >= @reel.length {
+      end_reel()
+    }
   }
 }
 
@@ -199,6 +269,16 @@ fn end_reel() {
 fn finish_take() {
   screen(@scene, @tape, :player)
   keep_take()
+}
+
+fn finish_punch(take punch: Punch) {
+  punch_out(punch.passage)
+  punched = punch.tape()
+  if punched.recorded.taps.is_empty() {
+    toasts.show("That would have left no clops, so the punch-in was dropped.")
+  } else {
+    revise(punched)
+  }
 }
 
 fn keep_take() {
@@ -248,6 +328,9 @@ task mind_hiding {
     match @phase {
       :rehearsing => {}
       :screening => pause()
+      :recording if @punch is some(punch) => {
+        if projector.exact_time() < punch.passage.end { cut() } else { finish_punch(punch) }
+      }
       :recording if @reel.count_before(projector.time) == @reel.footfalls.size => finish_take()
       :recording => {
         rehearse()
