@@ -3,10 +3,11 @@ import fs from "node:fs"
 
 const microphone = fs.readFileSync(new URL("microphone.js", import.meta.url), "utf8")
 
-// Opens an address with nothing saved, takes some steps, and returns the sounds that were heard,
-// timed from the first step.
-export async function recordSounds(open, address, steps) {
-  const tab = await open(address, `localStorage.clear(); ${microphone}`)
+// Opens an address with nothing saved but `saved`, takes some steps, and returns the sounds that
+// were heard, timed from the first step.
+export async function recordSounds(open, address, steps, saved = {}) {
+  const saving = Object.entries(saved).map(([key, value]) => `localStorage["${key}"] = '${JSON.stringify(value)}';`)
+  const tab = await open(address, `localStorage.clear(); ${saving.join("")} ${microphone}`)
   await tab.until(`microphone.wait(20).then(() => !!document.querySelector(".strip"))`)
   await tab.run("microphone.wait(100)")
   const start = await tab.run("microphone.now()")

@@ -217,10 +217,32 @@ pub action play(from: Int) {
 action play_guide(guide: Track, from: Int) {
   restart if running
 
+  // The old clops are never played over others, or handed to an audio clock that's still waking.
+  claim before Speaker.play(_) { Speaker.hush called }
+  claim before Speaker.play(_) {
+    last Speaker.wake returned answer and answer is not :timed_out
+  }
+
+  // Once the film has started, nothing that the sound does can hold it or move it.
+  claim after projector.roll(_, _) returned _ {
+    projector.roll never called and projector.hold never called
+  }
+
   pause_at(from)
-  woken = await Speaker.wake()
+  var woken = await Speaker.wake(), cues = guide.cues(from)
   projector.roll(from, after: speaker.lead_time)
-  if woken is not :timed_out { Speaker.play(guide.cues(from)) }
+  while not cues.is_empty() {
+    if woken is not :timed_out {
+      Speaker.play(cues)
+      if await Speaker.wait_for_stop() is :silent { return }
+
+      // What's been cued would be late by as long as the sound stays stopped.
+      Speaker.hush()
+    }
+
+    woken = await Speaker.wake()
+    cues = guide.cues(projector.exact_time() + speaker.lead_time)
+  }
 }
 
 pub fn pause() { seek(projector.time) }
