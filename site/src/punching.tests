@@ -1,7 +1,7 @@
 // Punching in on a passage.
 import test_tabs { BrowserTab, css, wait }
 import ./film/scenes { Scene }
-import ./helpers { SilentSpeaker, linked_taps, open_kept, open_page, perfect, punch_in }
+import ./helpers { SilentSpeaker, linked_taps, open_kept, open_page, perfect, play, punch_in }
 import ./helpers { record_take, reopen_last_take, text_of, walk }
 import ./sound/speaker { Speaker }
 
@@ -189,4 +189,87 @@ test "a notice waits until the punch-in is over" {
   expect not tab.is_visible(notice)
   tab.press("escape")
   expect tab.is_visible(notice)
+}
+
+test "the lamp is lit just while a press would count, which the slip moves" {
+  (slip, on, off) = each((0, 14_880, 17_280), (-200, 15_080, 17_480))
+  tab = open_kept(walk, slip: slip)
+  expect tab.count(css("#lamp")) == 0
+
+  // A press brings the page up to its own millisecond.
+  punch_in(tab, barn, 12_000, [on - 1], until: on - 1)
+  expect text_of(tab, "#lamp") == "Get ready. Presses don't count yet."
+  for gap in [1, off - on - 1] {
+    play(tab, [gap], 1)
+    expect text_of(tab, "#lamp.lit") == "Presses count now!"
+  }
+
+  play(tab, [1], 1)
+  expect text_of(tab, "#lamp") == "Stop. Presses no longer count." and tab.count(css(".lit")) == 0
+  wait(2500ms)
+  expect linked_taps(tab) == walk.map(tap => tap + slip) + [14_880, 17_279]
+}
+
+// Where these marks are on the strip, which has a unit for each 5 ms.
+fn strip_time(tab: BrowserTab, selector: Str, name: Str) -> F64? {
+  5.0 * (try tab.attribute(css(selector), name)?.to_float())
+}
+
+test "the strip marks the stretch, with the new clops in it and not the old, and hides the cues" {
+  tab = open_kept([14_700, 15_000, 16_500, 17_400])
+  punch_in(tab, barn, 12_000, [], until: 14_000)
+  expect strip_time(tab, ".stretch", "x") == 14_880.0
+  expect strip_time(tab, ".stretch", "width") == 2400.0
+  expect tab.count(css(".tap, .stray")) == 2
+
+  // The horse is hidden for 8 of the 28 footfalls within the strip's reach.
+  play(tab, [2250], 1)
+  expect tab.count(css(".horseshoe")) == 20 and tab.is_visible("Keep going!")
+  expect tab.count(css(".tap")) == 3
+  tab.press("escape")
+  expect tab.count(css(".stretch")) == 0 and tab.count(css(".tap")) == 4
+}
+
+test "a punch-in can be made, retaken and undone by keyboard alone" {
+  tab = open_kept(walk)
+  tab_to(tab, "Punch in on {first_trot}")
+  tab.press("enter")
+  tab_to(tab, "Retake")
+  tab.press("space")
+  expect Speaker.clop.calls.is_empty()
+  wait(3060ms)
+  tab.press("space")
+  wait(7500ms)
+  expect text_of(tab, "#score") == "23%"
+  tab_to(tab, "Undo")
+  tab.press("enter")
+  expect text_of(tab, "#score") == "22%"
+}
+
+fn tab_to(tab: BrowserTab, label: Str) {
+  for _ in 0..20 {
+    if not tab.is_focused(label) { tab.press("tab") }
+  }
+
+  expect tab.is_focused(label)
+}
+
+test "the cutting room fits a phone, with the lamp, the strip and the shells in sight together" {
+  tab = open_kept(perfect.map(tap => tap + 200), slip: 300)
+  tab.resize(360, 660)
+  expect not tab.overflows_horizontally(css("html"))
+
+  // Later doesn't move from under a finger as the slip and the advice change.
+  top = tab.bounding_box(css(".transport")).y
+  later = tab.bounding_box("Later")
+  tab.click("Line it up")
+  scrolled = tab.bounding_box(css(".transport")).y - top
+  expect tab.bounding_box("Later").x == later.x
+    and tab.bounding_box("Later").y == later.y + scrolled
+
+  punch_in(tab, "Canter at 0:26", 23_640, [], until: 24_000)
+  (lamp, film) = (tab.bounding_box(css("#lamp")), tab.bounding_box(css(".film")))
+  shells = tab.bounding_box("Clop")
+  expect lamp.y >= 0.0 and lamp.width <= film.width and shells.y + shells.height <= 661.0
+  expect not tab.overflows_horizontally(css("html"))
 }

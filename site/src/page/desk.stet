@@ -2,6 +2,7 @@
 import icons { Icon }
 import ../film/gait { Gait }
 import ../film/scenes { Scene }
+import ../review/punch { Punch }
 import ./commands { CommandButton }
 import ./progress
 import ./projector
@@ -21,6 +22,8 @@ pub view Desk() {
     if studio.phase == :rehearsing {
       <Rehearsal/>
       <SceneList/>
+    } else if studio.punch is some(punch) {
+      <PunchIn punch={punch}/>
     } else {
       <Recording/>
     }
@@ -86,6 +89,27 @@ view Recording() {
       aria-label="The scene so far"
       max={studio.reel.length}
       value={max(projector.time, 0)}
+    ></progress>
+    <div class="row">
+      <CommandButton command={:retake}/>
+      <CommandButton command={:cut}/>
+    </div>
+  </section>
+}
+
+view PunchIn(punch: Punch) {
+  <section class="before">
+    <h2 class="on-air">"Punching in"</h2>
+    <p>
+      "Join in whenever you like. Presses count while the lamp over the film is red, and replace the clops in the red box on the strip."
+    </p>
+  </section>
+  <section class="after">
+    <h2>"{studio.scene.title}: {punch.passage.label()}"</h2>
+    <progress
+      aria-label="The passage so far"
+      max={punch.passage.end - punch.passage.start}
+      value={max(projector.time - punch.passage.start, 0)}
     ></progress>
     <div class="row">
       <CommandButton command={:retake}/>

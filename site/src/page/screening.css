@@ -11,23 +11,24 @@ h2 { margin: 0; color: var(--brass); font-size: 1.05rem }
 #advice :global(svg) { flex: none; margin-top: 0.2rem; color: var(--brass) }
 
 ol { display: grid; grid-template-columns: repeat(auto-fill, minmax(min(100%, 22rem), 1fr)); gap: 0.3rem; margin: 0; padding: 0; list-style: none }
-li { display: flex; align-items: center; gap: 0.3rem; margin: 0 }
-.punch { flex: none }
+li { display: flex; align-items: center; margin: 0; border-radius: 8px; background: #ffffff0a }
+.punch { margin-inline: 0.3rem 0.5rem }
 .note {
   display: flex;
   align-items: flex-start;
   justify-content: flex-start;
   gap: 0.6rem;
-  width: 100%;
+  flex: 1;
+  min-width: 0;
   height: 100%;
   padding: 0.4rem 0.6rem;
   border: 1px solid transparent;
   border-radius: 8px;
-  background: #ffffff0a;
+  background: none;
   text-align: start;
   white-space: normal;
 }
-.note:hover { background: #ffffff16 }
+.note:hover { background: #ffffff0c }
 .note.current { border-color: var(--brass) }
 .note :global(svg) { flex: none; margin-top: 0.2rem; color: var(--bad) }
 .note.praise :global(svg) { color: var(--good) }

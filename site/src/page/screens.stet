@@ -2,6 +2,7 @@
 import ../film/picture { Picture }
 import ../listener/bubble { Bubble, caption }
 import ./cards { Cards }
+import ./lamp { Lamp }
 import ./menagerie { FindCount }
 import ./projector
 import ./studio
@@ -15,6 +16,7 @@ pub view Screens() {
       >
         <Picture reel={studio.reel} time={projector.time}/>
         <Cards/>
+        if studio.punch is some(punch) { <Lamp punch={punch}/> }
       </div>
       <figcaption>
         <small>"On film"</small>

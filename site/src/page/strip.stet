@@ -2,6 +2,7 @@
 // taps appear under them. A footfall that the scenery hides is hidden here too.
 import ../film/reel { Footfall, Passage }
 import ../review/matching { tolerance }
+import ../review/punch { Stretch }
 import ./projector
 import ./studio
 
@@ -37,6 +38,7 @@ pub view Strip() {
     />
     <g transform="translate({-x(projector.time)} 0)">
       for passage in studio.reel.passages key passage.start { <Heading passage={passage}/> }
+      if studio.punch?.stretch is some(stretch) { <StretchMark stretch={stretch}/> }
       for i in @footfalls.0..@footfalls.1 {
         footfall = studio.reel.footfalls[i]
         if not is_secret(footfall.at) {
@@ -76,6 +78,13 @@ view Heading(passage: Passage) {
       {passage.cover?.label else passage.gait.label}
     }
   </text>
+}
+
+// An open end is drawn at the end of the film.
+view StretchMark(stretch: Stretch) {
+  from = x(stretch.from else 0)
+  until = x(stretch.until else studio.reel.length)
+  <rect class="stretch" x={from} y="11" width={until - from} height="54" rx="3"/>
 }
 
 view Horseshoe(footfall: Footfall, offset: Int?) {

@@ -130,6 +130,7 @@ fn punch_out(passage: Passage) {
   screen(@scene, @tape, :player)
   seek(run_up(passage))
   Window.focus("play")
+  Window.scroll_into_view("screens")
 }
 
 // A passage is shown from a little before it, to leave time to look up.
