@@ -79,8 +79,8 @@ pub fn linked_taps(tab: BrowserTab) -> List<Int> {
   taps.split('-').list().filter_map(tap => tap.to_int())
 }
 
-// Punches in on a note whose film starts at `from`, presses at these times, and waits for the film to
-// reach `until`.
+// Punches in on a note whose film starts at `from`, presses at these times, and waits for the film
+// to reach `until`.
 pub fn punch_in(tab: BrowserTab, note: Str, from: Int, presses: [Int], until: Int) {
   tab.click("Punch in on {note}")
   var now = from - lead_time

@@ -8,6 +8,7 @@ pub data Cue { tap: Int, delay: Int }
 
 pub fn Track.new(times: [Int] = []) -> Track {
   claim is_permutation(result.taps, times)
+  claim if times.is_sorted() { result.taps == times }
 
   Track { taps: times.sorted() }
 }

@@ -1,4 +1,5 @@
-// Says whether presses count, during a punch-in. It lies over the film, where the player is looking.
+// Says whether presses count, during a punch-in. It lies over the film, where the player is
+// looking.
 import ../review/punch { Place, Punch }
 import ./projector
 

@@ -84,6 +84,7 @@ view Heading(passage: Passage) {
 view StretchMark(stretch: Stretch) {
   from = x(stretch.from else 0)
   until = x(stretch.until else studio.reel.length)
+
   <rect class="stretch" x={from} y="11" width={until - from} height="54" rx="3"/>
 }
 

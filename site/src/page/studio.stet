@@ -47,15 +47,19 @@ var history = undo.History<Tape>.new(max_steps: Size.max_items())
 var last_clop = 0
 
 // A rehearsal has no slip, and remembers taps from before its film looped.
-pub live track =
-  if @phase == :rehearsing { @tape.recorded } else { (@punch?.tape() else @tape).track(@reel.length) }
+pub live track = if @phase == :rehearsing {
+  @tape.recorded
+} else {
+  (@punch?.tape() else @tape).track(@reel.length)
+}
 
 pub live current_take = Take { scene: @scene, track: @track }
 pub live reel = if @phase == :rehearsing { practice_reel(@practice_gait) } else { @scene.reel() }
 pub live sync = compare(@track.taps, @reel.footfall_times())
 pub live review = if @phase == :screening { some(director.review(@reel, @track)) } else { none }
 
-pub live can_edit = @phase == :screening and @artist == :player and not @tape.recorded.taps.is_empty()
+pub live can_edit =
+  @phase == :screening and @artist == :player and not @tape.recorded.taps.is_empty()
 
 pub live can_undo = @history.can_undo()
 

@@ -17,6 +17,7 @@ pub data Review { tally: Tally, notes: List<Note> }
 pub fn review(reel: Reel, track: Track) -> Review {
   // The take is tallied from its own taps and its reel's footfalls. Each tap is a hit or a stray.
   claim result.tally.offsets == compare(track.taps, reel.footfall_times()).offsets
+  claim result.tally == compare(track.taps, reel.footfall_times()).tally()
   claim result.tally.hits() + result.tally.strays == track.taps.size
 
   // Each passage has a note, and between them the notes have each footfall and each stray once.

@@ -20,13 +20,22 @@ pub fn line_up(recorded: Track, reel: Reel) -> Lineup {
 
   var best = Lineup { slip: 0, score: score_with(0, recorded, reel) }
   for steps in 1..=most_slip / slip_step {
-    for slip in [-steps * slip_step, steps * slip_step] {
-      score = score_with(slip, recorded, reel)
-      if score > best.score { best = Lineup { slip, score } }
+    // The slips are tried from the smallest out, so the first to reach a score wins its ties.
+    invariant best.score == score_with(best.slip, recorded, reel) and best.slip.abs() < steps * 10
+    invariant every other: Slip {
+      if other.abs() < steps * 10 { best.is_as_good_as(other, score_with(other, recorded, reel)) }
     }
+
+    best = best.or_better(-steps * slip_step, recorded, reel)
+    best = best.or_better(steps * slip_step, recorded, reel)
   }
 
   best
+}
+
+fn Lineup.or_better(self, slip: Slip, recorded: Track, reel: Reel) -> Lineup {
+  score = score_with(slip, recorded, reel)
+  if score > @score { Lineup { slip, score } } else { self }
 }
 
 // The director's advice on a track that has this slip and this score now.
@@ -40,7 +49,9 @@ pub fn Lineup.advice(self, slip: Slip, score: Int) -> Text? {
 
 // This leaves out the director's notes, which take most of a review's time.
 fn score_with(slip: Slip, recorded: Track, reel: Reel) -> Int {
-  claim result == review(reel, Tape { recorded, slip }.track(reel.length)).tally.score()
+  claim if review(reel, Tape { recorded, slip }.track(reel.length)) returns reviewed {
+    if reviewed.tally.score() returns score { result == score }
+  }
 
   compare(Tape { recorded, slip }.track(reel.length).taps, reel.footfall_times()).tally().score()
 }

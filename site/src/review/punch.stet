@@ -17,6 +17,9 @@ pub fn Stretch.new(reel: Reel, passage: Passage) -> Stretch {
 }
 
 pub fn Stretch.place_of(self, time: Int) -> Place {
+  claim (result == :inside) == @has(time)
+  claim (result == :before) == (@from is some(from) and time < from)
+
   if @from is some(from) and time < from { return :before }
   if @until is some(until) and time >= until { return :after }
   :inside
@@ -28,7 +31,7 @@ pub proof fn stretch_leads_its_passage(reel: Reel, index: Int, time: Int) {
   require 0 <= index < reel.passages.size
 
   spec passage = reel.passages[index]
-  claim (Stretch(reel, passage).place_of(time) == :inside)
+  claim Stretch(reel, passage).has(time)
     == ((index == 0 or passage.start - 120 <= time)
       and (index == reel.passages.size - 1 or time < passage.end - 120))
 }
@@ -42,10 +45,13 @@ pub type Punch {
   presses: List<Int>,
 }
   claim every press in @presses {
-    0 <= press <= @length and @stretch.place_of(press + @original.slip) == :inside
+    0 <= press <= @length and @stretch.has(press + @original.slip)
   }
 
 pub fn Punch.new(original: Tape, reel: Reel, passage: Passage) -> Punch {
+  claim result.original == original and result.presses.is_empty()
+  claim result.stretch == Stretch(reel, passage) and result.length == reel.length
+
   Punch { original, passage, stretch: Stretch(reel, passage), length: reel.length, presses: [] }
 }
 
@@ -58,7 +64,7 @@ pub fn Punch.place_of_press(self, time: Int) -> Place {
 
 // Returns whether the press was recorded.
 pub fn Punch.press(edit self, time: Int) -> Bool {
-  claim result == (0 <= time <= @length and @stretch.place_of(time + @original.slip) == :inside)
+  claim result == (0 <= time <= @length and @stretch.has(time + @original.slip))
   claim @presses == if result { old @presses + [time] } else { old @presses }
   claim identical(self, Punch { ..old self, presses: @presses })
 
@@ -74,11 +80,16 @@ pub fn Punch.tape(self) -> Tape {
   // No clop outside the stretch is added, lost or moved, and inside it there are just the presses.
   claim every time: Int {
     result.recorded.taps.count(tap => tap == time)
-      == if @stretch.place_of(time + @original.slip) == :inside {
+      == if @stretch.has(time + @original.slip) {
         @presses.count(press => press == time)
       } else {
         @original.recorded.taps.count(tap => tap == time)
       }
+  }
+
+  // A take whose clops were all made during the film can still be kept.
+  claim if @original.recorded.taps.all(tap => 0 <= tap <= @length) {
+    result.recorded.taps.all(tap => 0 <= tap <= @length)
   }
 
   spared = @original.recorded.taps.filter(tap => @stretch.place_of(tap + @original.slip) != :inside)
@@ -87,10 +98,19 @@ pub fn Punch.tape(self) -> Tape {
 
 // The old clops that play, to give the rhythm.
 pub fn Punch.guide(self) -> Track {
-  Track(@original.track(@length).taps.filter(tap => @stretch.place_of(tap) == :before))
+  claim result.taps
+    == @original.track(@length).taps.filter(tap => @stretch.from is some(from) and tap < from)
+
+  earlier = @original.track(@length).taps.filter(tap => @stretch.place_of(tap) == :before)
+  prove earlier.is_sorted()
+  Track(earlier)
 }
 
 // What the listener hears: the guide, and then the new clops.
 pub fn Punch.heard(self) -> Track {
   Track(@tape().track(@length).taps.filter(tap => @stretch.place_of(tap) != :after))
+}
+
+spec fn Stretch.has(self, time: Int) -> Bool {
+  (if @from is some(from) { from <= time }) and (if @until is some(until) { time < until })
 }

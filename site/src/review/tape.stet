@@ -15,11 +15,20 @@ pub fn Tape.track(self, length: Int) -> Track {
   // Every clop moves by the same amount, and just those that end up off the film are left out.
   claim result.taps == @recorded.taps.map(tap => tap + @slip).filter(time => 0 <= time <= length)
 
-  Track(@recorded.taps.map(tap => tap + @slip).filter(time => 0 <= time <= length))
+  moved = @recorded.taps.map(tap => tap + @slip)
+  prove moved.is_sorted()
+  on_film = moved.filter(time => 0 <= time <= length)
+  prove on_film.is_sorted()
+  Track(on_film)
 }
 
 // Gives none if that would be too far.
 pub fn Tape.slipped_by(self, amount: Int) -> Tape? {
+  claim (result is not none) == (-300 <= @slip + amount <= 300 and amount % 10 == 0)
+  claim if result is some(slipped) {
+    slipped.recorded == @recorded and slipped.slip == @slip + amount
+  }
+
   Tape { ..self, slip: try Slip.of(@slip + amount) }
 }
 
