@@ -125,6 +125,23 @@ async function aCutSilencesTheOldClops(open) {
   assert.deepEqual(sounds.map(sound => sound.film), [12_000, 12_300])
 }
 
+// This is on Chromium's own clocks, with as many clops as a link can hold.
+async function theLongestTakeCanBeEdited(open) {
+  const taps = Array.from({ length: 4000 }, (_, i) => Math.floor(i * 9.39))
+  const tab = await open("/", `localStorage.clear(); localStorage["take/gulch"] = '{"taps":[${taps}]}'`)
+  const click = label => tab.until(`[...document.querySelectorAll("button")]
+    .find(button => (button.ariaLabel ?? button.innerText).includes("${label}")).click(), true`)
+  const kept = () => tab.run(`JSON.parse(localStorage["take/gulch"])`)
+
+  for (const label of ["Last take", "Later", "Line it up", "Later", "Punch in on Halt at 0:06"]) await click(label)
+  await tab.until(`!!window.lamp`)
+  await tab.until(`!!window.score`)
+  assert.deepEqual(await kept(), { taps: taps.filter(tap => tap + 10 < 5880 || tap + 10 >= 7880), slip: 10 })
+  for (let steps = 0; steps < 4; steps++) await click("Undo")
+  assert.deepEqual(await kept(), { taps, slip: 0 })
+  await tab.close()
+}
+
 await withChromium(async open => {
   await aSlipPausesTheSound(open)
   await onlyTheEarlierClopsAndThePressesSound(open)
@@ -133,4 +150,5 @@ await withChromium(async open => {
   await soundThatWakesLateJoinsInStep(open, 500, 12_000)
   await soundThatWakesLateJoinsInStep(open, 1700, 12_900)
   await aCutSilencesTheOldClops(open)
+  await theLongestTakeCanBeEdited(open)
 })

@@ -1,6 +1,6 @@
 // These use the browser's own Web Audio, where the other page tests have a fake speaker.
 import test_tabs { wait }
-import ./helpers { open_page, play, text_of }
+import ./helpers { open_kept, open_page, play, text_of }
 
 with test_tabs
 
@@ -38,4 +38,9 @@ test "a take outlasts a reload at The End, or in its screening" {
 test "pressing things at random breaks nothing" {
   set_time_limit(120s)
   open_page(each("/", "/?scene=gulch&taps=1200-1500-1560-9000")).run_random_steps(40)
+}
+
+test "pressing things at random in the cutting room breaks nothing" {
+  set_time_limit(120s)
+  open_kept([50, 1200, 15_000, 31_700], slip: 290).run_random_steps(40)
 }

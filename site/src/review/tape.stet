@@ -15,9 +15,7 @@ pub fn Tape.track(self, length: Int) -> Track {
   // Every clop moves by the same amount, and just those that end up off the film are left out.
   claim result.taps == @recorded.taps.map(tap => tap + @slip).filter(time => 0 <= time <= length)
 
-  moved = @recorded.taps.map(tap => tap + @slip)
-  prove moved.is_sorted()
-  on_film = moved.filter(time => 0 <= time <= length)
+  on_film = @recorded.taps.map(tap => tap + @slip).filter(time => 0 <= time <= length)
   prove on_film.is_sorted()
   Track(on_film)
 }
