@@ -2,7 +2,7 @@
 // all that they have to go on is when the taps came.
 import ../track { Track }
 import ./animal { Animal }
-import ./rhythm { Rhythm, find_echoes, find_faint_rhythm, find_rhythm }
+import ./rhythm { Rhythm, find_echoes, find_faint_rhythm, find_rhythm, since_halt }
 import ./species { Species }
 
 // A listener holds on to an animal through a stumble or a change of gait, for up to this many taps.
@@ -12,9 +12,12 @@ pub data Daydream { horse: Animal, second_horse: Animal? = none }
 
 // What the listener has in mind when the film reaches `time`.
 pub fn imagine_at(track: Track, time: Int) -> Daydream? {
-  // There's an animal from the first tap on, and each tap so far is one step of one horse.
+  // There's an animal from the first tap on, and each tap since the latest halt is one step of one
+  // horse.
   claim (result is none) == track.taps.all(tap => tap > time)
-  claim if result is some(dream) { steps_in(dream) == track.taps.count(tap => tap <= time) }
+  claim if result is some(dream) {
+    is_last_run(track.taps[..track.taps.count(tap => tap <= time)], steps_in(dream))
+  }
 
   imagine(track.taps[..track.count_by(time)])
 }
@@ -27,7 +30,7 @@ pub proof fn only_past_taps_matter(a: Track, a_time: Int, b: Track, b_time: Int)
 
 pub fn imagine(taps: [Int]) -> Daydream? {
   claim (result is none) == taps.is_empty()
-  claim if result is some(dream) { steps_in(dream) == taps.size }
+  claim if result is some(dream) { is_last_run(taps, steps_in(dream)) }
 
   // The latest tap is always a hoof landing.
   claim if result is some(dream) {
@@ -35,6 +38,14 @@ pub fn imagine(taps: [Int]) -> Daydream? {
   }
 
   if taps.is_empty() { return none }
+  imagine_run(since_halt(taps))
+}
+
+// These taps have no halt among them.
+fn imagine_run(taps: [Int]) -> Daydream {
+  claim steps_in(result) == taps.size
+  claim result.horse.landed == taps.last() or result.second_horse?.landed == taps.last()
+
   echoes = find_echoes(taps)
   for taps_ago in 0..min(patience, taps.size) {
     heard = taps.size - taps_ago
@@ -93,3 +104,12 @@ pub fn Daydream.caption(self) -> Text {
 }
 
 spec fn steps_in(dream: Daydream) -> Int { dream.horse.steps + (dream.second_horse?.steps else 0) }
+
+// Whether the last `count` taps are just those since the latest silence of over two seconds, or are
+// all of them if there's been none.
+spec fn is_last_run(taps: [Int], count: Int) -> Bool {
+  first = taps.size - count
+  0 <= first < taps.size
+    and (first == 0 or taps[first] - taps[first - 1] > 2000)
+    and (every i in first + 1..taps.size { taps[i] - taps[i - 1] <= 2000 })
+}

@@ -1,7 +1,13 @@
 import random
 import ./helpers { tapped }
+import ./specimens { sample_taps }
 
 fn dream(taps: [Int]) -> Daydream { imagine(taps) else panic("nothing was imagined") }
+
+// Moves taps that begin at 0, so that they follow `before` by the shortest halt.
+fn after_halt(before: [Int], taps: [Int]) -> List<Int> {
+  taps.map(tap => before[before.size - 1] + 2001 + tap)
+}
 
 fn portrait(gaps: [Int]) -> Text {
   imagined = dream(tapped(gaps, 12))
@@ -59,6 +65,34 @@ test "the sore leg is the one that the horse hurries off" {
 test "one missed beat doesn't change the animal" {
   taps = tapped([300], 8) + tapped([300], 8).map(time => time + 3000)
   for heard in 5..=taps.size { expect dream(taps[..heard]).species() == :trotter }
+}
+
+test "a silence is a halt once it's over two seconds long" {
+  trot = tapped([300], 8)
+  expect dream(trot + [4400]).species() == :trotter
+  expect dream(trot + [4401]).species() == :unsure
+}
+
+test "after a halt, the first clops are a leg each, whatever the creature was" {
+  before = sample_taps(Species.all[each(0..Species.all.size)])
+  for legs in 1..=4 {
+    imagined = dream(before + after_halt(before, tapped([450], legs - 1)))
+    expect imagined.species() == :unsure and imagined.horse.build.legs.size == legs
+  }
+}
+
+test "after any creature and a halt, each creature takes as many clops to hear as at the start" {
+  before = sample_taps(Species.all[each(0..Species.all.size)])
+  for species in Species.all {
+    after = after_halt(before, sample_taps(species))
+    for heard in 1..=min(after.size, 26) {
+      expect dream(before + after[..heard]) == dream(after[..heard])
+    }
+  }
+}
+
+test "only the latest of several halts counts" {
+  expect dream([0, 3000, 3300, 6000, 6450]) == dream([6000, 6450])
 }
 
 test "the listener can't hear a tap that hasn't come yet" {

@@ -1,6 +1,6 @@
 // Finds the pattern in the latest taps, with room for the unsteadiness of real fingers.
 
-// A silence longer than this is a stop, and no rhythm runs across it.
+// A silence longer than this is a halt, and no rhythm runs across it.
 const longest_gap = 2000
 
 const longest_cycle = 8
@@ -62,6 +62,17 @@ fn has_long_rest(gaps: [Int]) -> Bool {
 
 pub fn mean(numbers: [Int]) -> Int { numbers.sum() / numbers.size }
 
+// The taps that have come since the latest halt, or all of them if there's been none.
+pub fn since_halt(taps: [Int]) -> [Int] {
+  for i in reverse 1..taps.size {
+    if taps[i] - taps[i - 1] > longest_gap { return taps[i..] }
+  }
+
+  taps
+}
+
+// One of two horses can stop while the other's taps go on, so these may span a silence that wasn't
+// a halt to the listener.
 fn gaps_since_stop(taps: [Int]) -> List<Int> {
   var gaps = List<Int>()
   for i in 1..taps.size {
