@@ -28,9 +28,38 @@ pub proof fn only_past_taps_matter(a: Track, a_time: Int, b: Track, b_time: Int)
   claim imagine_at(a, a_time) == imagine_at(b, b_time)
 }
 
+// Nothing before a halt affects the animal for a clop after it, which is just what it would be if
+// the take had begun with the first such clop.
+pub proof fn a_halt_is_a_fresh_start(taps: [Int], first: Int) {
+  require 0 < first < taps.size and taps[first] - taps[first - 1] > 2000
+  claim if imagine(taps) returns whole and imagine(taps[first..]) returns afresh { whole == afresh }
+
+  prove since_halt(taps) == since_halt(taps[first..])
+}
+
+// So from that clop on, a track can't be told from one that has nothing before the halt.
+pub proof fn a_track_forgets_at_a_halt(track: Track, first: Int, rest: Track, time: Int) {
+  require 0 < first < track.taps.size and track.taps[first] - track.taps[first - 1] > 2000
+  require rest.taps == track.taps[first..] and time >= track.taps[first]
+  claim if imagine_at(track, time) returns whole and imagine_at(rest, time) returns afresh {
+    whole == afresh
+  }
+
+  prove track.count_by(time) == first + rest.count_by(time)
+
+  spec so_far = track.taps[..track.count_by(time)]
+  prove so_far[first..] == rest.taps[..rest.count_by(time)]
+  a_halt_is_a_fresh_start(so_far, first)
+}
+
 pub fn imagine(taps: [Int]) -> Daydream? {
   claim (result is none) == taps.is_empty()
   claim if result is some(dream) { is_last_run(taps, steps_in(dream)) }
+
+  // Each of the first four clops, of a take or after a halt, is a leg of something with hooves.
+  claim if result is some(dream) and steps_in(dream) <= 4 {
+    dream.species() == :unsure and dream.horse.build.legs.size == steps_in(dream)
+  }
 
   // The latest tap is always a hoof landing.
   claim if result is some(dream) {
@@ -45,6 +74,7 @@ pub fn imagine(taps: [Int]) -> Daydream? {
 fn imagine_run(taps: [Int]) -> Daydream {
   claim steps_in(result) == taps.size
   claim result.horse.landed == taps.last() or result.second_horse?.landed == taps.last()
+  claim if taps.size <= 4 { result.second_horse is none and is_guess(result.horse) }
 
   echoes = find_echoes(taps)
   for taps_ago in 0..min(patience, taps.size) {
@@ -77,6 +107,7 @@ fn two_horses(taps: [Int], echoes: [Bool]) -> Daydream {
 
 fn one_horse(taps: [Int]) -> Animal {
   claim result.steps == taps.size and result.landed == taps.last()
+  claim if taps.size <= 4 { is_guess(result) }
 
   if latest_animal(taps, find_rhythm) is some(animal) { return animal }
   if taps.size <= patience { return Animal.guess(taps) }
@@ -104,6 +135,10 @@ pub fn Daydream.caption(self) -> Text {
 }
 
 spec fn steps_in(dream: Daydream) -> Int { dream.horse.steps + (dream.second_horse?.steps else 0) }
+
+spec fn is_guess(animal: Animal) -> Bool {
+  animal.build.species == :unsure and animal.build.legs.size == animal.steps
+}
 
 // Whether the last `count` taps are just those since the latest silence of over two seconds, or are
 // all of them if there's been none.

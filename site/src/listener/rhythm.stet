@@ -16,6 +16,8 @@ pub data Cycle { gaps: List<Int>, beat: Int } where 0 <= beat < gaps.size
 pub type Rhythm = even(gap: Int) | uneven(Cycle)
 
 pub fn find_rhythm(taps: [Int]) -> Rhythm? {
+  claim if taps.size < 5 { result is none }
+
   gaps = gaps_since_stop(taps.last_items(taps_needed))
 
   // Cycles come first, since the quick part of a long cycle is even too.
