@@ -33,8 +33,6 @@ pub proof fn only_past_taps_matter(a: Track, a_time: Int, b: Track, b_time: Int)
 pub proof fn a_halt_is_a_fresh_start(taps: [Int], first: Int) {
   require 0 < first < taps.size and taps[first] - taps[first - 1] > 2000
   claim if imagine(taps) returns whole and imagine(taps[first..]) returns afresh { whole == afresh }
-
-  prove since_halt(taps) == since_halt(taps[first..])
 }
 
 // So from that clop on, a track can't be told from one that has nothing before the halt.
@@ -45,10 +43,7 @@ pub proof fn a_track_forgets_at_a_halt(track: Track, first: Int, rest: Track, ti
     whole == afresh
   }
 
-  prove track.count_by(time) == first + rest.count_by(time)
-
   spec so_far = track.taps[..track.count_by(time)]
-  prove so_far[first..] == rest.taps[..rest.count_by(time)]
   a_halt_is_a_fresh_start(so_far, first)
 }
 
