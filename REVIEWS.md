@@ -1,5 +1,58 @@
 # Reviews
 
+## 2027-01-09, at 4232cc0
+
+A second look at the same code, where the review below didn't go. One small bug, and five things for
+the owner to decide. That review's bug and questions are still open. Sizes are those of the page in
+Chromium, with its touch emulation for phones. No real phone was tried.
+
+### Bug: on a big phone held sideways, "Canter" lies over the shells and takes their clops
+
+- **Input:** Open the page at 932 by 430, with touch. In the rehearsal, touch the shells 30 pixels in
+  from their left edge, level with the gait buttons.
+- **Right answer:** A clop. README.md says that touching the shells clops, and no control should lie
+  over them. At 860 by 400 and 844 by 390, none does.
+- **What it did:** The touch wasn't a clop, and it changed the film from a walk to a canter. "Canter"
+  covers 49 pixels of the shells' width. The scenes' names run out of their buttons too, by up to 54
+  pixels, or 129 with a best score. The last letters of "The Stranger" are lost, dark on dark.
+- It's the same at 861 by 400, 896 by 414, 915 by 412 and 932 by 370. In a short laptop window the
+  shells are clear, but "Best" still spills, by 53 pixels at 1280 by 585 and 15 at 1366 by 625.
+
+### For the owner to decide
+
+1. **Should a late take be told that it's rushing?** Clop every footfall of The Stranger 200 ms late.
+   The advice is "Your track is 200 ms late". Beside it, all three notes on the trot say "You're
+   rushing", and "100 ms early", since each clop is nearer the next footfall. A player who obeys the
+   notes gets later still. A take that's 200 ms early is told "You're dragging".
+2. **Should a phone show the creature's whole name?** "A horse fresh from the saloon" is cut to "A
+   horse fresh f…" at 390 by 664, and to "A horse f…" at 844 by 390. At that size, and at 375 by 553,
+   even "A trotting horse" doesn't fit. "The listener imagines" is always shown in full.
+3. **Should Escape at "The End" throw the take away?** Record The Stranger, and press Escape while
+   that card is up. The take isn't scored or kept, and there's no notice. Hiding the tab or reloading
+   after the last footfall keeps it.
+4. **Should a link be able to play at any loudness?** README.md says that an edited link plays as
+   edited. One with 100 taps at 1200 peaks at 57, where a clop is 0.56 and full scale is 1. One with
+   40 taps together every 100 ms goes on for ten seconds, and peaks at 23. Either is offered as "A
+   friend's take", and sounds when Play is pressed.
+5. **Should P and R work on a keyboard with no Latin letters?** With a Russian layout's key events,
+   the F key clops, but the P and R keys do nothing in a screening. Their buttons still work.
+
+### What else was tried, and held
+
+- **Playback:** 30 screenings with 40 random plays, pauses, seeks, notes, slips and undos each, heard
+  through test/microphone.js. All 651 clops were within 2 ms of their places, none was missing or
+  doubled, and the kept take always had the slip that was shown.
+- **The listener:** 250 links with odd figures and gaps of 0 to 2001 ms gave no error or broken
+  drawing. A perfect take of each scene brings no strange creature. With random errors of about 10 ms
+  in each clop, the director named one in none of 300 takes. At 20 ms it was 5, and at 30 ms, 72.
+- **Leaving:** going to another page and Back, in a take and in a screening, and with the saved
+  takes and finds changed meanwhile. A reload just after the last footfall keeps the take.
+- **A slow device:** a whole screening with the processor slowed ten times, and over two minutes of
+  quick clops in a rehearsal with it slowed four times.
+- **Controls:** two fingers that slide as they drum, and double clicks on each note, Record, Retake,
+  "Next scene" and "Watch a professional" at six window sizes. A notice about one take or punch-in
+  didn't come back over the next.
+
 ## 2027-01-09, at 2084630
 
 One bug, and four things for the owner to decide. Times are milliseconds of film.
