@@ -119,7 +119,6 @@ async function soundThatHasAlreadyStoppedJoinsInStep(open, reported) {
   assert.deepEqual(sounds.slice(1).map(sound => sound.film), [2100, 2550, 3000])
 }
 
-// A clop that's struck while the sound is stopped waits on the audio clock.
 async function theShellsAreNotHeardInAScreening(open) {
   const sounds = await recordSounds(open, "/", async page => {
     await page.click("Record The Stranger")

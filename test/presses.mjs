@@ -82,9 +82,13 @@ async function aPressIsHeardPromptlyOrNotAtAll(open, seed) {
 
   const story = JSON.stringify({ seed, presses, spells, sounds })
   const followsAPress = (time, limit) => presses.some(({ made }) => made <= time && time <= made + limit)
-  for (const { time, length, peak } of sounds) {
-    assert(peak < 0.4 || followsAPress(time, mostDelay), `A clop is late at ${time}: ${story}`)
+
+  // A sound that follows one that a stop cut short may be the rest of it.
+  let played = 0
+  for (const { time, length } of sounds) {
+    assert(followsAPress(time, mostDelay + played), `A clop is late at ${time}: ${story}`)
     assert(followsAPress(time + length, mostDelay + clopLength), `A clop rings on late at ${time}: ${story}`)
+    played = spells.some(({ end }) => end == time + length) ? played + length : 0
   }
 
   for (const { made, arrived } of presses) {

@@ -9,7 +9,7 @@ import ./sound/speaker { Speaker, lead_time }
 pub data SilentSpeaker {}
 
 pub SilentSpeaker is Speaker {
-  fn clop(self, _tap: Int) {}
+  fn clop(self, _tap: Int, _stamp: F64) {}
   fn wake(self) -> Speaker.wake { :awake }
   fn play(self, _cues: List<Cue>) {}
   fn wait_for_stop(self) -> Speaker.wait_for_stop { :silent }

@@ -8,7 +8,7 @@ import ./track { Cue }
 data SleepingSpeaker {}
 
 SleepingSpeaker is Speaker {
-  fn clop(self, _tap: Int) {}
+  fn clop(self, _tap: Int, _stamp: F64) {}
   fn wake(self) -> Speaker.wake { :timed_out }
   fn play(self, _cues: List<Cue>) {}
   fn wait_for_stop(self) -> Speaker.wait_for_stop { :silent }

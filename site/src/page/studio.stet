@@ -76,7 +76,7 @@ pub live dream = if @latest_tap is some(tap) { imagine_at(@heard, tap) } else { 
 // A tap is timed by its event's stamp, so neither the frame rate nor a busy page can move it.
 pub fn clop(stamp: F64) {
   if @phase == :screening { return }
-  Speaker.clop(@heard.taps.size)
+  Speaker.clop(@heard.taps.size, stamp)
   wake_speaker()
   time = projector.time_at(stamp)
   @last_clop = time

@@ -5,7 +5,10 @@ import random
 
 pub const sample_rate = 44_100
 
-const length = sample_rate * 16 / 100
+// How many milliseconds a clop rings for.
+pub const duration = 160
+
+const length = sample_rate * duration / 1000
 
 // The hollow note of each voice, in hertz. Taps take turns through them, which gives "clip, clop".
 pub const voices = [760.0, 560.0, 715.0, 520.0]

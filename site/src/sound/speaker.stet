@@ -11,9 +11,14 @@ pub const lead_time = 60
 const stall_lag = 70.0
 const check_interval = 10ms
 
+// A press that would be heard later than this, and the device's buffer, is left silent. It's long
+// enough for a phone, which only wakes its sound when the first finger lifts.
+const most_delay = 250.0
+
 pub port Speaker {
-  // Sounds a tap now. Its position in the track chooses its voice.
-  clop(tap: Int)
+  // Sounds a press now, unless that's too long after its event's stamp. Its position in the track
+  // chooses its voice.
+  clop(tap: Int, stamp: F64)
 
   // Waits until the audio clock is running, since a browser may have suspended it.
   wake() within 1s -> awake | silent
@@ -23,17 +28,14 @@ pub port Speaker {
   // start is a clock that stalls before it reaches them, as it may while a device is still waking.
   wait_for_stop() within forever -> stopped(played: Int) | false_start | silent
 
-  // Drops every clop that hasn't sounded yet, including any struck while the sound was stopped.
+  // Drops every clop that hasn't sounded yet, including a press that's waiting for the sound.
   hush()
 }
 
 pub data WebSpeaker {}
 
 pub WebSpeaker is Speaker {
-  fn clop(self, tap: Int) {
-    sound = equipment() else return
-    sound.strike(tap, 0.0)
-  }
+  fn clop(self, tap: Int, stamp: F64) { sound_press(tap, stamp) }
 
   fn wake(self) -> Speaker.wake {
     context = equipment()?.context else return :silent
@@ -52,32 +54,63 @@ pub WebSpeaker is Speaker {
     now = sound.context.current_time
     speaker.cued_at = Clocks { audio: now, page: window.performance.now() }
     for cue in cues {
-      sound.strike(cue.tap, now + F64(lead_time + cue.delay) / 1000.0)
+      _ = sound.strike(cue.tap, now + F64(lead_time + cue.delay) / 1000.0)
     }
   }
 
   fn wait_for_stop(self) -> Speaker.wait_for_stop {
     context = equipment()?.context else return :silent
-    buffer = if context.supports("baseLatency") { context.base_latency * 1000.0 } else { 0.0 }
     loop {
       expected = window.performance.now() - speaker.cued_at.page
       now = context.current_time
       elapsed = (now - speaker.cued_at.audio) * 1000.0
       is_reported = context.state != :running
-      if is_reported or expected - elapsed >= buffer + stall_lag {
+      if is_reported or expected - elapsed >= buffer_time(context) + stall_lag {
         speaker.stopped_at = now
         played = elapsed.round().to_int_clamped() - lead_time
         return if is_reported or played > 0 { :stopped(max(played, 0)) } else { :false_start }
       }
 
-      await race(() => await sleep(check_interval), () => { _ = await context.next_statechange() })
+      await next_check(context)
     }
   }
 
   fn hush(self) {
+    sound_press.stop()
     if speaker.output is some(output) { output.disconnect() }
     speaker.output = none
   }
+}
+
+action sound_press(tap: Int, stamp: F64) {
+  overlap if running
+
+  sound = equipment() else return
+  context = sound.context
+  deadline = stamp + most_delay + buffer_time(context)
+  while context.state != :running and window.performance.now() <= deadline {
+    await next_check(context)
+  }
+
+  if window.performance.now() > deadline { return }
+
+  // A clock that stops or stalls now would keep the clop, or the rest of it, for when it restarts.
+  start = context.current_time
+  source = sound.strike(tap, start)
+  loop {
+    await next_check(context)
+    played = (context.current_time - start) * 1000.0
+    if played >= F64(clop.duration) { return }
+    if window.performance.now() - played > deadline { return source.disconnect() }
+  }
+}
+
+fn buffer_time(context: AudioContext) -> F64 {
+  if context.supports("baseLatency") { context.base_latency * 1000.0 } else { 0.0 }
+}
+
+fn next_check(context: AudioContext) {
+  await race(() => await sleep(check_interval), () => { _ = await context.next_statechange() })
 }
 
 data Equipment { context: AudioContext, voices: List<AudioBuffer> }
@@ -121,8 +154,9 @@ fn plugged_output(context: AudioContext) -> GainNode {
 }
 
 // `when` is in seconds on the audio clock. A time that has passed means now.
-fn Equipment.strike(self, tap: Int, when: F64) {
+fn Equipment.strike(self, tap: Int, when: F64) -> AudioBufferSourceNode {
   source = AudioBufferSourceNode(@context, buffer: @voices[tap % @voices.size])
   source.connect(plugged_output(@context))
   source.start(when)
+  source
 }
