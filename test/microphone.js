@@ -130,6 +130,17 @@
     return sounds
   }
 
+  // The root mean square of the loudest 20 ms. Unlike the peak, it's high for a sound that's clipped.
+  function loudnessOf(samples) {
+    const width = 20 * samplesPerMs
+    let sum = 0, most = 0
+    samples.forEach((sample, i) => {
+      sum += sample ** 2 - (samples[i - width] ?? 0) ** 2
+      most = Math.max(most, sum)
+    })
+    return Math.sqrt(most / width)
+  }
+
   function filmPositionAt(time) {
     const next = frames.findIndex(frame => frame.time > time)
     const [before, after] = [frames[next - 1], frames[next]]
@@ -171,7 +182,8 @@
       return findSounds(samples).map(([first, last, peak]) => {
         const time = first / samplesPerMs
         const length = Math.round((last - first) / samplesPerMs)
-        return { time: Math.round(time), film: Math.round(filmPositionAt(time)), length, peak }
+        const loudness = loudnessOf(samples.subarray(first, last + 1))
+        return { time: Math.round(time), film: Math.round(filmPositionAt(time)), length, peak, loudness }
       })
     },
   }
