@@ -48,7 +48,64 @@ async function clopsThatAreApartKeepTheirSound(open) {
   assert.deepEqual(await figures(listOf(8, i => 1200 + 20 * i)), ["1200 300 0.715 0.190"])
 }
 
+// Bunches of clops with gaps on each side of 20 ms. In a steady run the same voice can ring in step
+// with itself, which is loudest.
+function drawTimes(pick, start, gaps) {
+  const times = []
+  for (let runs = 0; runs < 4; runs++) {
+    const [together, gap] = [pick([1, 1, 2, 3, 4, 8]), pick(gaps)]
+    for (let left = pick([1, 2, 6]); left > 0; left--, start += gap) times.push(...listOf(together, () => start))
+  }
+  return times
+}
+
+function picker(seed) {
+  let drawn = seed * 7919
+  return choices => choices[(drawn = drawn * 48_271 % 2_147_483_647) % choices.length]
+}
+
+async function noLinkBlasts(open, seed) {
+  const taps = drawTimes(picker(seed), 200, [1, 4, 7, 19, 20, 21, 25, 200])
+  const sounds = await playLink(open, taps)
+  assertNoBlast(sounds, `taps at ${taps}`)
+  assert(sounds[0].film == 200 && sounds[0].peak > 0.4, `The first clop is lost: taps at ${taps}`)
+}
+
+// The presses come on top of a punch-in's old clops, or while the sound is stopped, or by themselves.
+async function noPressesBlast(open, seed) {
+  const pick = picker(seed)
+  const taps = drawTimes(pick, 7400, [4, 19, 20, 21, 40])
+  const presses = drawTimes(pick, pick([7380, 7396, 7400]), [4, 16, 20, 24, 40])
+  const setting = ["punch-in", "stop", "rehearsal"][seed % 3]
+  const sounds = await recordSounds(open, "/", async page => {
+    if (setting == "punch-in") {
+      await page.click("Last take")
+      await page.click("Punch in on Trot at 0:10")
+    }
+
+    // A punch-in's film starts at 7200, after a lead of 60.
+    let now = 7140
+    for (const [i, time] of presses.entries()) {
+      await page.wait(time - now)
+      now = time
+      await page.press("f")
+      if (setting == "stop" && i == 0) await page.stopSound(pick(["suspended", "interrupted", "running"]))
+    }
+
+    if (setting == "stop") await page.startSound()
+    await page.wait(1200)
+  }, { "take/stranger": { taps } })
+
+  const story = `presses at ${presses} in a ${setting}, with old clops at ${taps}`
+  assertNoBlast(sounds, story)
+  assert(sounds.some(sound => sound.peak > 0.4), `No clop is heard: ${story}`)
+}
+
 await withChromium(async open => {
   await clopsThatAreApartKeepTheirSound(open)
   await aCrowdedLinkPlaysWithoutABlast(open)
+  for (let seed = 1; seed <= 15; seed++) {
+    await noLinkBlasts(open, seed)
+    await noPressesBlast(open, seed)
+  }
 })
