@@ -2,6 +2,7 @@
 import browser
 import ../track { Cue }
 import ./clop
+import ./crowd { Crowd, volumes }
 
 // Playback begins this many milliseconds after it's asked for, so that no cue is already overdue.
 pub const lead_time = 60
@@ -77,8 +78,9 @@ pub WebSpeaker is Speaker {
 
   fn hush(self) {
     sound_press.stop()
-    if speaker.output is some(output) { output.disconnect() }
-    speaker.output = none
+    for output in speaker.outputs { output.disconnect() }
+    speaker.outputs = []
+    speaker.struck = Crowd()
   }
 }
 
@@ -96,12 +98,12 @@ action sound_press(tap: Int, stamp: F64) {
 
   // A clock that stops or stalls now would keep the clop, or the rest of it, for when it restarts.
   start = context.current_time
-  source = sound.strike(tap, start)
+  strike = sound.strike(tap, start)
   loop {
     await next_check(context)
     played = (context.current_time - start) * 1000.0
     if played >= F64(clop.duration) { return }
-    if window.performance.now() - played > deadline { return source.disconnect() }
+    if window.performance.now() - played > deadline { return strike.call_off() }
   }
 }
 
@@ -118,8 +120,12 @@ data Equipment { context: AudioContext, voices: List<AudioBuffer> }
 // A browser allows sound only after a press, so this is made for the first clop.
 var made: Equipment? = none
 
-// Every clop goes through this node, so that unplugging it silences them.
-var output: GainNode? = none
+// Every clop goes through one of these, so that unplugging them silences it. There's one for each
+// volume, since a long track stalls the audio clock if each of its clops has its own.
+var outputs: List<GainNode> = []
+
+// The clops that have been struck since those were plugged in.
+var struck = Crowd()
 
 // The audio clock is in seconds, and the page's in milliseconds.
 data Clocks { audio: F64 = 0.0, page: F64 = 0.0 }
@@ -145,18 +151,30 @@ fn buffer_for(pitch: F64) -> AudioBuffer {
   buffer
 }
 
-fn plugged_output(context: AudioContext) -> GainNode {
-  if @output is some(output) { return output }
-  node = GainNode(context)
-  node.connect(context.destination)
-  @output = node
-  node
+fn plugged_output(context: AudioContext, neighbors: Int) -> GainNode? {
+  if @outputs.is_empty() {
+    @outputs = volumes.map(volume => GainNode(context, gain: volume))
+    for output in @outputs { output.connect(context.destination) }
+  }
+
+  @outputs.get(neighbors)
 }
 
+data Strike { source: AudioBufferSourceNode, landing: Int }
+
 // `when` is in seconds on the audio clock. A time that has passed means now.
-fn Equipment.strike(self, tap: Int, when: F64) -> AudioBufferSourceNode {
+fn Equipment.strike(self, tap: Int, when: F64) -> Strike {
+  landing = (max(when, @context.current_time) * 1000.0).round().to_int_clamped()
   source = AudioBufferSourceNode(@context, buffer: @voices[tap % @voices.size])
-  source.connect(plugged_output(@context))
-  source.start(when)
-  source
+  if plugged_output(@context, speaker.struck.add(landing)) is some(output) {
+    source.connect(output)
+    source.start(when)
+  }
+
+  Strike { source, landing }
+}
+
+fn Strike.call_off(self) {
+  @source.disconnect()
+  speaker.struck.remove(@landing)
 }
