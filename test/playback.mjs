@@ -57,6 +57,22 @@ await withChromium(async open => {
   await called.until(`audio.state == "running"`)
   await called.close()
 
+  // The page freezes for half a second as it hands over the first clop, while the audio clock runs on.
+  const frozen = await open("/?scene=stranger&taps=0-100-20000")
+  await frozen.until(`!!${button}`)
+  await frozen.run(`{
+    window.cued = []
+    AudioBufferSourceNode.prototype.start = function (when) {
+      const end = performance.now() + 10_000
+      while (cued.length == 0 && this.context.currentTime < when + 0.5 && performance.now() < end);
+      cued.push(when)
+    }
+    ${button}.click()
+  }`)
+  const timely = await frozen.until("cued.length > 0 && cued")
+  assert.deepEqual(timely.map(when => Math.round((when - timely[0]) * 1000)), [0, 20_000], "An overdue clop is skipped.")
+  await frozen.close()
+
   // The longest take that a link can hold is reviewed, and every tap in it is cued.
   const most = Array.from({ length: 4000 }, (_, i) => Math.floor(i * 9.39))
   const longest = await open(`/?scene=gulch&taps=${most.join("-")}`)
