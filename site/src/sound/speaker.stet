@@ -12,8 +12,8 @@ pub const lead_time = 60
 const stall_lag = 70.0
 const check_interval = 10ms
 
-// A press that would be heard later than this, and the device's buffer, is left silent. It's long
-// enough for a phone, which only wakes its sound when the first finger lifts.
+// A clop that would be this many milliseconds late, besides the device's buffer, is left silent.
+// That's long enough for a phone, which only wakes its sound when the first finger lifts.
 const most_delay = 250.0
 
 pub port Speaker {
@@ -55,7 +55,11 @@ pub WebSpeaker is Speaker {
     now = sound.context.current_time
     speaker.cued_at = Clocks { audio: now, page: window.performance.now() }
     for cue in cues {
-      _ = sound.strike(cue.tap, now + F64(lead_time + cue.delay) / 1000.0)
+      // The audio clock runs on if the page freezes partway through.
+      when = now + F64(lead_time + cue.delay) / 1000.0
+      if (sound.context.current_time - when) * 1000.0 <= most_delay {
+        _ = sound.strike(cue.tap, when)
+      }
     }
   }
 
