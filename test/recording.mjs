@@ -14,6 +14,7 @@ export async function recordSounds(open, address, steps, saved = {}) {
   const key = (type, key, code) => tab.send("Input.dispatchKeyEvent", { type, key, code })
   await steps({
     run: tab.run,
+    send: tab.send,
     wait: (...times) => tab.run(`microphone.wait(${times})`),
     waitWithoutFrames: time => tab.run(`microphone.waitWithoutFrames(${time})`),
     setWakingTime: time => tab.run(`microphone.setWakingTime(${time})`),
