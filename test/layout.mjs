@@ -28,6 +28,21 @@ const measures = {
       .filter(button => !measures.wordsOf(button).every(box => measures.isInside(box, button.getBoundingClientRect())))
       .map(button => button.textContent)
   },
+
+  // Something that's fixed to the window may only meet the shells once the page has been scrolled.
+  controlsOverShells() {
+    if (!window.shells) return []
+    return ["start", "center", "end"].flatMap(block => {
+      shells.scrollIntoView({ block })
+      const { left, right, top, bottom } = shells.getBoundingClientRect()
+      const overlaps = box => box.left < right && box.right > left && box.top < bottom && box.bottom > top
+      return [...document.querySelectorAll("button:not(#shells), a, input, .toast")]
+        .filter(control => [control.getBoundingClientRect(), ...measures.wordsOf(control)].some(overlaps))
+        .map(control => control.textContent)
+    })
+  },
+
+  scrollsSideways() { return document.documentElement.scrollWidth > document.documentElement.clientWidth },
 }
 
 const saved = {
@@ -46,10 +61,10 @@ async function resize(page, [width, height], hasTouch) {
 }
 
 async function theEdgeOfTheShellsClops(open, size) {
-  const heights = [0.05, 0.15, 0.25, 0.35, 0.5, 0.65, 0.8, 0.95]
+  const parts = [0.05, 0.15, 0.25, 0.35, 0.5, 0.65, 0.8, 0.95]
   const sounds = await visit(open, "/", async page => {
     await resize(page, size, true)
-    for (const part of heights) {
+    for (const part of parts) {
       const { left, top, height } = await page.run(`shells.scrollIntoView(), shells.getBoundingClientRect().toJSON()`)
       await page.send("Input.dispatchTouchEvent", { type: "touchStart", touchPoints: [{ x: left + 30, y: top + part * height }] })
       await page.send("Input.dispatchTouchEvent", { type: "touchEnd", touchPoints: [] })
@@ -60,11 +75,55 @@ async function theEdgeOfTheShellsClops(open, size) {
     assert.equal(await page.textOf(".best"), "Best 100%|Best 100%|Best 100%")
     assert.deepEqual(await page.run("measures.spillingButtons()"), [], `Words spill at ${size}.`)
   })
-  assert.equal(sounds.length, heights.length, `A touch wasn't a clop at ${size}.`)
+  assert.equal(sounds.length, parts.length, `A touch wasn't a clop at ${size}.`)
+}
+
+// These include each side of the widths and heights where the layout changes.
+const widths = [320, 375, 480, 568, 640, 641, 768, 844, 860, 861, 932, 1024, 1366, 1920]
+const heights = [320, 390, 430, 520, 521, 553, 625, 664, 800, 1024]
+const sizes = widths.flatMap(width => heights.map(height => [width, height]))
+
+const hideTab = `Object.defineProperties(document, { hidden: { value: true }, visibilityState: { value: "hidden" } })
+  document.dispatchEvent(new Event("visibilitychange", { bubbles: true }))`
+
+// Each has its address, the buttons that lead to it, and something that's only shown there.
+const views = {
+  rehearsal: ["/", [], ".last-take"],
+  notices: ["/?taps=damaged", ["Record The Stranger", hideTab], ".toast + .toast"],
+  take: ["/", ["Record The Night Express"], ".on-air"],
+  "punch-in": ["/", ["Last take", "Punch in on Canter behind the rock"], "#lamp"],
+  screening: ["/", ["Last take"], ".bench"],
+  "friend's take": ["/?taps=1200&scene=express", [], ".transport"],
+}
+
+async function atEverySize(open, view, check) {
+  const [address, steps, landmark] = views[view]
+  await visit(open, address, async page => {
+    for (const step of steps) {
+      await (step == hideTab ? page.run(step) : page.click(step))
+      await page.wait(100)
+    }
+
+    assert(await page.run(`!!document.querySelector("${landmark}")`), `The ${view} isn't showing.`)
+    for (const hasTouch of [true, false]) {
+      for (const size of sizes) {
+        await resize(page, size, hasTouch)
+        await check(page, `in the ${view} at ${size.join(" by ")}${hasTouch ? ", with touch" : ""}`)
+      }
+    }
+  })
+}
+
+async function controlsKeepToThemselves(page, where) {
+  const found = await page.run("[measures.controlsOverShells(), measures.spillingButtons(), measures.scrollsSideways()]")
+  assert.deepEqual(found[0], [], `A control lies over the shells ${where}.`)
+  assert.deepEqual(found[1], [], `A button's words spill ${where}.`)
+  assert(!found[2], `The page scrolls sideways ${where}.`)
 }
 
 await withChromium(async open => {
   for (const size of [[932, 430], [861, 400], [915, 412], [1024, 500], [1280, 585]]) {
     await theEdgeOfTheShellsClops(open, size)
   }
+  for (const view in views) await atEverySize(open, view, controlsKeepToThemselves)
 })
