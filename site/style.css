@@ -28,6 +28,16 @@ main {
 .masthead h1 i { color: var(--foreground); font-size: 0.65em; font-weight: 400 }
 .masthead p { margin: 0; color: var(--muted-foreground); font: italic 1.1rem var(--font-heading) }
 
+/* In a corner of the window, a notice could be scrolled over the shells. So it keeps to the screens. */
+#screens { anchor-name: --screens }
+main:has(#shells) .toasts {
+  --toasts-inset: anchor(--screens top) auto auto anchor(--screens left);
+  position: absolute !important;
+  max-width: anchor-size(--screens width);
+  max-height: anchor-size(--screens height) !important;
+  overflow: hidden auto;
+}
+
 @media (max-width: 640px) {
   main { gap: 0.5rem; padding: 0.5rem 0.75rem 2rem }
   .masthead p { font-size: 0.8rem }

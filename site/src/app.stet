@@ -42,7 +42,7 @@ view Page() {
       <Desk/>
     }
     <Menagerie/>
-    // On a small screen, a toast lies over the shells and catches the clops.
+    // A toast would hide the film.
     if studio.phase != :recording { <toasts.ToastList/> }
   </main>
 }
