@@ -42,6 +42,15 @@ const measures = {
     })
   },
 
+  // It's inside the window, its caption and anything between that could clip it, and isn't tiny.
+  isReadable(name) {
+    const frames = [document.documentElement, name.closest("figure"), name.closest("figcaption"), name]
+    return parseFloat(getComputedStyle(name).fontSize) >= 14
+      && measures.wordsOf(name).every(box => frames.every(frame => measures.isInside(box, frame.getBoundingClientRect())))
+  },
+
+  places() { return [...document.querySelectorAll(".strip, #shells")].map(it => it.getBoundingClientRect().top + scrollY) },
+
   scrollsSideways() { return document.documentElement.scrollWidth > document.documentElement.clientWidth },
 }
 
@@ -76,6 +85,28 @@ async function theEdgeOfTheShellsClops(open, size) {
     assert.deepEqual(await page.run("measures.spillingButtons()"), [], `Words spill at ${size}.`)
   })
   assert.equal(sounds.length, parts.length, `A touch wasn't a clop at ${size}.`)
+}
+
+async function theDrunkHorseCanBeRead(open, size) {
+  await visit(open, "/?taps=1200-1900-2150-2700-3600-3850-4500-4750-5600-6150-6350&scene=stranger", async page => {
+    await resize(page, size, size[0] < 1000)
+    const places = []
+    for (const [time, ending] of [[6400, ""], [9000, ", standing still"]]) {
+      await page.run(`Object.assign(document.querySelector(".transport input"), { value: ${time} })
+        .dispatchEvent(new Event("input", { bubbles: true }))`)
+      await page.wait(100)
+      assert.equal(await page.textOf("#imagined"), `A horse fresh from the saloon${ending}`)
+      assert(await page.run("measures.isReadable(imagined)"), `The caption at ${time} can't be read at ${size}.`)
+      places.push(await page.run("measures.places()"))
+    }
+    assert.deepEqual(places[0], places[1], `The strip moves at ${size}.`)
+
+    await page.click("Record your own")
+    await page.wait(100)
+    const isInSight = await page.run(`[...document.querySelectorAll(".screen, .strip, #shells")]
+      .every(it => measures.isInside(it.getBoundingClientRect(), new DOMRect(0, 0, innerWidth, innerHeight)))`)
+    assert(isInSight, `A take has to be scrolled at ${size}.`)
+  })
 }
 
 // These include each side of the widths and heights where the layout changes.
@@ -124,6 +155,9 @@ async function controlsKeepToThemselves(page, where) {
 await withChromium(async open => {
   for (const size of [[932, 430], [861, 400], [915, 412], [1024, 500], [1280, 585]]) {
     await theEdgeOfTheShellsClops(open, size)
+  }
+  for (const size of [[320, 568], [375, 553], [390, 664], [844, 390], [768, 1024], [1366, 625]]) {
+    await theDrunkHorseCanBeRead(open, size)
   }
   for (const view in views) await atEverySize(open, view, controlsKeepToThemselves)
 })
