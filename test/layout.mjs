@@ -152,6 +152,37 @@ async function controlsKeepToThemselves(page, where) {
   assert(!found[2], `The page scrolls sideways ${where}.`)
 }
 
+const oddities = [
+  "A limping horse", "A two-legged horse", "A three-legged horse", "A horse with 8 legs", "A horsipede",
+  "An enormous horse", "A horse fresh from the saloon", "Two horses",
+]
+const captions = {
+  "on-film": ["Halt", "Canter behind the rock", "Canter behind the train"],
+  imagined: [
+    "Nothing yet", "Something with hooves", "A walking horse", "A trotting horse", "A cantering horse",
+    "A galloping horse", "A horse, standing still", ...oddities.flatMap(name => [name, `${name}, standing still`]),
+  ],
+}
+
+// Each caption is written into the page in turn, since clopping them all at each size would be slow.
+async function everyCaptionFits(page, where) {
+  const faults = await page.run(`Object.entries(${JSON.stringify(captions)}).flatMap(([id, texts]) => {
+    const name = document.getElementById(id)
+    const before = String(measures.places())
+    return texts.flatMap(text => {
+      name.firstChild.data = text
+      if (!measures.isReadable(name)) return [text + " can't be read"]
+      return String(measures.places()) == before ? [] : [text + " moves the strip"]
+    })
+  })`)
+  assert.deepEqual(faults, [], `A caption doesn't fit ${where}.`)
+}
+
+async function theTakeFitsTheWindow(page, where) {
+  const spare = await page.run("innerHeight - (shells.getBoundingClientRect().bottom - screens.getBoundingClientRect().top)")
+  assert(spare >= 0, `The pictures, the strip and the shells don't fit ${where}.`)
+}
+
 await withChromium(async open => {
   for (const size of [[932, 430], [861, 400], [915, 412], [1024, 500], [1280, 585]]) {
     await theEdgeOfTheShellsClops(open, size)
@@ -160,4 +191,6 @@ await withChromium(async open => {
     await theDrunkHorseCanBeRead(open, size)
   }
   for (const view in views) await atEverySize(open, view, controlsKeepToThemselves)
+  await atEverySize(open, "take", everyCaptionFits)
+  for (const view of ["take", "punch-in"]) await atEverySize(open, view, theTakeFitsTheWindow)
 })
