@@ -38,6 +38,11 @@ const measures = {
       const overlaps = box => box.left < right && box.right > left && box.top < bottom && box.bottom > top
       return [...document.querySelectorAll("button:not(#shells), a, input, .toast")]
         .filter(control => [control.getBoundingClientRect(), ...measures.wordsOf(control)].some(overlaps))
+        .filter(control => {
+          // A notice that doesn't fit in its list is scrolled out of sight.
+          const list = control.closest(".toasts")
+          return !list || getComputedStyle(list).overflowY == "visible" || overlaps(list.getBoundingClientRect())
+        })
         .map(control => control.textContent)
     })
   },

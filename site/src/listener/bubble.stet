@@ -43,6 +43,11 @@ pub fn caption(dream: Daydream?, time: Int) -> Text {
   }
 }
 
+pub fn longest_caption() -> Text {
+  longest = Species.all.max_by(species => species.label.size) else panic("there are species")
+  "{longest.label}, standing still"
+}
+
 view Meadow(distance: F64) {
   <circle cx="700" cy="128" r="40" fill="#ffe9a3"/>
   <path d="M 100 360 Q 260 270 420 340 T 840 310 V 525 H 100 Z" fill="#b5d9b4"/>

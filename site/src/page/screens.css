@@ -5,6 +5,7 @@ figure { margin: 0; min-width: 0 }
   position: relative;
   overflow: hidden;
   aspect-ratio: 840 / 525;
+  margin-inline: auto;
   border-radius: 14px;
   container-type: inline-size;
   user-select: none;
@@ -36,20 +37,27 @@ figure { margin: 0; min-width: 0 }
   .film::before { animation: none }
 }
 
-figcaption {
-  display: flex;
-  align-items: baseline;
-  justify-content: center;
-  gap: 0.6rem;
-  margin: 0.35rem 0 0;
-  white-space: nowrap;
-}
-figcaption small { color: var(--muted-foreground); font-size: 0.72rem; letter-spacing: 0.1em; text-transform: uppercase }
-figcaption b { overflow: hidden; color: var(--foreground); font: 700 1.15rem/1.4 var(--font-heading); text-overflow: ellipsis }
+figcaption { display: grid; align-items: center; margin: 0.35rem 0 0; container-type: inline-size; line-height: 1.2; text-align: center; text-wrap: balance }
+figcaption > div { grid-area: 1 / 1 }
+figcaption small { margin-inline-end: 0.35rem; color: var(--muted-foreground); font-size: 0.72rem; letter-spacing: 0.1em; text-transform: uppercase }
+figcaption b { color: var(--foreground); font: 700 1.15rem/1.2 var(--font-heading) }
+.spacer { visibility: hidden }
 
-@media (max-width: 640px) and (orientation: portrait) {
-  .screens { grid-template-columns: min(100%, 38svh); justify-content: center; gap: 0.3rem }
-  figcaption { margin-top: 0.1rem }
+/* These keep a caption to two lines. */
+@container (max-width: 22rem) {
   figcaption small { font-size: 0.62rem; letter-spacing: 0.04em }
   figcaption b { font-size: 0.95rem }
+}
+@container (max-width: 16rem) {
+  figure + figure small { display: none }
+}
+
+/* The pictures get the height that's left by the captions, the strip and the shells. */
+@media (max-height: 520px) {
+  .screen { max-width: calc((100svh - 13.5rem) * 1.6) }
+}
+@media (max-width: 640px) and (orientation: portrait) {
+  .screens { grid-template-columns: 100%; gap: 0.3rem }
+  .screen { max-width: min(38svh, (100svh - 17rem) * 0.8) }
+  figcaption { margin-top: 0.1rem }
 }

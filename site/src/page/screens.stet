@@ -1,6 +1,6 @@
 // The film and the daydream, side by side.
 import ../film/picture { Picture }
-import ../listener/bubble { Bubble, caption }
+import ../listener/bubble { Bubble, caption, longest_caption }
 import ./cards { Cards }
 import ./lamp { Lamp }
 import ./menagerie { FindCount }
@@ -8,6 +8,8 @@ import ./projector
 import ./studio
 
 pub view Screens() {
+  live longest_label = studio.reel.passages.map(passage => passage.label()).max_by(it => it.size)
+
   <div id="screens" class="screens">
     <figure>
       <div
@@ -18,20 +20,26 @@ pub view Screens() {
         <Cards/>
         if studio.punch is some(punch) { <Lamp punch={punch}/> }
       </div>
-      <figcaption>
-        <small>"On film"</small>
+      <Caption heading="On film" longest={@longest_label else "Halt"}>
         <b id="on-film">{studio.reel.passage_at(projector.time)?.label() else "Halt"}</b>
-      </figcaption>
+      </Caption>
     </figure>
     <figure>
       <div class="screen">
         <Bubble dream={studio.dream} time={projector.time}/>
         <FindCount/>
       </div>
-      <figcaption>
-        <small>"The listener imagines"</small>
+      <Caption heading="The listener imagines" longest={longest_caption()}>
         <b id="imagined">{caption(studio.dream, projector.time)}</b>
-      </figcaption>
+      </Caption>
     </figure>
   </div>
+}
+
+// The longest caption lies unseen under this one, so that nothing below moves when it changes.
+view Caption(heading: Str, longest: Str, children: view()) {
+  <figcaption>
+    <div><small>{heading}</small> " " children()</div>
+    <div class="spacer"><small>{heading}</small> " " <b>{longest}</b></div>
+  </figcaption>
 }

@@ -48,5 +48,5 @@ svg { width: min(100%, 17rem); height: auto; overflow: visible; pointer-events: 
 }
 @media (max-height: 520px) {
   .shells { flex-direction: row; gap: 1.5rem }
-  svg { width: 11rem }
+  svg { width: min(11rem, 45%) }
 }
