@@ -1,0 +1,66 @@
+// The director's notes and figures, beside his advice on the whole take.
+import test_tabs { BrowserTab, css }
+import ./helpers { SilentSpeaker, linked_taps, open_kept, open_page, perfect, text_of }
+import ./sound/speaker { Speaker }
+
+with test_tabs, Speaker = SilentSpeaker {}
+
+fn notes_and_figures(tab: BrowserTab) -> Text { text_of(tab, "#totals, .words, .facts") }
+
+fn open_link_of(tab: BrowserTab) -> BrowserTab {
+  open_page("/?taps={linked_taps(tab).map(tap => "{tap}").join("-")}&scene=stranger")
+}
+
+test "a take that's 200 ms late isn't told that it's rushing, and nor is its link" {
+  tab = open_kept(perfect.map(tap => tap + 200))
+  expect text_of(tab, "#score") == "35%"
+  expect text_of(tab, "#advice") == "Your track is 200 ms late. Lined up, it would score 100%."
+  expect text_of(tab, "#totals") == "58 of 90 footfalls, 32 stray clops"
+  expect tab.texts(css(".words"))[..4] == [
+    "A fine horse, but it's in some other picture.",
+    "Again! A fine horse, but it's in some other picture.",
+    "What happened to him behind the barn?",
+    "Must I repeat myself? A fine horse, but it's in some other picture.",
+  ]
+  facts = tab.texts(css(".facts"))
+  expect facts[1..4] == [
+    "0:10 · Trot · 15 of 16 footfalls",
+    "0:15 · Trot behind the barn · 8 of 8 footfalls",
+    "0:17 · Trot · 10 of 10 footfalls",
+  ]
+  expect facts[4].ends_with(", 2 ms late")
+
+  friend = open_link_of(tab)
+  expect notes_and_figures(friend) == notes_and_figures(tab) and friend.count(css("#advice")) == 0
+  tab.click("Line it up")
+  expect text_of(tab, "#score") == "100%"
+}
+
+test "a take that's 200 ms early isn't told that it's dragging" {
+  tab = open_kept(perfect.map(tap => tap - 200))
+  expect text_of(tab, "#score") == "35%"
+  expect text_of(tab, "#totals") == "58 of 90 footfalls, 32 stray clops"
+  expect not notes_and_figures(tab).contains("dragging")
+  expect not notes_and_figures(tab).contains("ms late")
+}
+
+test "a take that's 150 ms late has no figure that says early" {
+  tab = open_kept(perfect.map(tap => tap + 150))
+  expect text_of(tab, "#score") == "12%"
+  expect text_of(tab, "#totals") == "24 of 90 footfalls, 66 stray clops"
+  expect not notes_and_figures(tab).contains("early")
+}
+
+test "notes and figures that agree with the advice are kept" {
+  tab = open_kept(perfect.map(tap => tap + 60))
+  expect text_of(tab, "#score") == "75%"
+  expect text_of(tab, "#totals") == "90 of 90 footfalls, 60 ms late"
+  expect tab.texts(css(".words")).count(words => words.contains("You're dragging")) == 7
+}
+
+test "a take that earns no advice can be told that it's rushing" {
+  tab = open_kept(perfect.map(tap => if 10_200 <= tap <= 14_700 { tap - 60 } else { tap }))
+  expect text_of(tab, "#score") == "95%" and tab.count(css("#advice")) == 0
+  expect tab.texts(css(".words"))[1] == "You're rushing. His feet get there before he does."
+  expect tab.texts(css(".facts"))[1] == "0:10 · Trot · 16 of 16 footfalls, 60 ms early"
+}
