@@ -64,3 +64,35 @@ test "a take that earns no advice can be told that it's rushing" {
   expect tab.texts(css(".words"))[1] == "You're rushing. His feet get there before he does."
   expect tab.texts(css(".facts"))[1] == "0:10 · Trot · 16 of 16 footfalls, 60 ms early"
 }
+
+// The take has a steady lag and a slip, and from some footfall on it may be off by more or less.
+test "nothing that the director says of a take contradicts his advice" (
+  lag_choice: u8,
+  slip_choice: u8,
+  turn: u8,
+  wobble: i8,
+) {
+  set_time_limit(120s)
+  lag = Int(lag_choice) % 61 * 10 - 300
+  slip = [0, 0, 0, -300, -120, -10, 10, 120, 300][Int(slip_choice) % 9]
+  var taps = List<Int>()
+  for i, time in perfect {
+    taps.push(time + lag + (if i >= Int(turn) { Int(wobble) } else { 0 }))
+  }
+
+  tab = open_kept(taps.sorted(), slip: slip)
+  (advice, said) = (text_of(tab, "#advice"), notes_and_figures(tab))
+  if advice.contains("ms late") {
+    expect not said.contains("rushing") and not said.contains("ms early")
+  }
+
+  if advice.contains("ms early") {
+    expect not said.contains("dragging") and not said.contains("ms late")
+  }
+
+  // A link has no slip, so it's only sure to earn the same advice if it can be lined up as well.
+  is_steady = wobble == 0 or Int(turn) >= perfect.size
+  if slip == 0 or is_steady and (lag + slip).abs() <= 300 {
+    expect notes_and_figures(open_link_of(tab)) == said
+  }
+}
