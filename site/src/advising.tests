@@ -65,6 +65,14 @@ test "a take that earns no advice can be told that it's rushing" {
   expect tab.texts(css(".facts"))[1] == "0:10 · Trot · 16 of 16 footfalls, 60 ms early"
 }
 
+test "the notes follow the advice, even for a lag that's more than a slip can take out" {
+  (lag, slip, advice) = each((-421, 0, " ms late"), (200, 300, "is 500 ms late"))
+  tab = open_kept(perfect.map(tap => tap + lag), slip: slip)
+  expect text_of(tab, "#advice").contains(advice)
+  expect not notes_and_figures(tab).contains("rushing")
+  expect not notes_and_figures(tab).contains("ms early")
+}
+
 // The take has a steady lag and a slip, and from some footfall on it may be off by more or less.
 test "nothing that the director says of a take contradicts his advice" (
   lag_choice: u8,

@@ -21,7 +21,7 @@ pub view Screening(review: Review) {
       <h2>"The director's notes"</h2>
       <ol>
         for note in review.notes key note.passage.start {
-          <NoteRow note={note} is_current={@current_start == note.passage.start}/>
+          <NoteRow note={note} lag={review.lag} is_current={@current_start == note.passage.start}/>
         }
       </ol>
     </section>
@@ -37,10 +37,10 @@ view Verdict(review: Review) {
       <strong id="score">"{@score}%"</strong>
       <div>
         <q id="verdict">{verdict(@score)}</q>
-        <p id="totals">{evidence(review.tally)}</p>
+        <p id="totals">{evidence(review.tally, lag: review.lag)}</p>
       </div>
     </div>
-    if studio.best_lineup?.advice(studio.tape.slip, @score) is some(advice) {
+    if studio.can_edit and studio.best_lineup?.advice(studio.tape.slip, @score) is some(advice) {
       <p id="advice"><Icon name={icons.megaphone}/>{advice}</p>
     }
     <div class="row">
@@ -61,7 +61,7 @@ view Verdict(review: Review) {
   </section>
 }
 
-view NoteRow(note: Note, is_current: Bool) {
+view NoteRow(note: Note, lag: Int, is_current: Bool) {
   <li>
     <button
       class="plain note"
@@ -73,7 +73,7 @@ view NoteRow(note: Note, is_current: Bool) {
       <span>
         <b class="words">{note.words}</b>
         <small class="facts">
-          "{timecode(note.passage.start)} · {note.passage.label()} · {evidence(note.tally)}"
+          "{timecode(note.passage.start)} · {note.passage.label()} · {evidence(note.tally, lag: lag)}"
         </small>
       </span>
     </button>

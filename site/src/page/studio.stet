@@ -56,7 +56,12 @@ pub live track = if @phase == :rehearsing {
 pub live current_take = Take { scene: @scene, track: @track }
 pub live reel = if @phase == :rehearsing { practice_reel(@practice_gait) } else { @scene.reel() }
 pub live sync = compare(@track.taps, @reel.footfall_times())
-pub live review = if @phase == :screening { some(director.review(@reel, @track)) } else { none }
+
+pub live review = if @phase == :screening {
+  some(director.review(@reel, @track, lag: @lag))
+} else {
+  none
+}
 
 pub live can_edit =
   @phase == :screening and @artist == :player and not @tape.recorded.taps.is_empty()
@@ -65,7 +70,15 @@ pub live can_undo = @history.can_undo()
 
 // This follows the recorded taps and not the slip, so that it isn't worked out again for each slip.
 live recorded = @tape.recorded
-pub live best_lineup = if @can_edit { some(lineup.line_up(@recorded, @reel)) } else { none }
+
+pub live best_lineup = if @phase == :screening {
+  some(lineup.line_up(@recorded, @reel))
+} else {
+  none
+}
+
+// A friend's take shows no advice, but its notes agree with the advice that it earns.
+live lag = @best_lineup?.lag(@tape.slip, @sync.tally().score()) else 0
 
 live heard = @punch?.heard() else @track
 live latest_tap: Int? = @heard.taps.get(@heard.count_by(projector.time) - 1)

@@ -12,9 +12,10 @@ import ./tally { Tally }
 const noticeable_drift = 40
 
 pub data Note { passage: Passage, tally: Tally, remark: Remark, words: Text }
-pub data Review { tally: Tally, notes: List<Note> }
+pub data Review { tally: Tally, notes: List<Note>, lag: Int }
 
-pub fn review(reel: Reel, track: Track) -> Review {
+// `lag` is how late the advice says that the take is. It's negative for early, and 0 for no advice.
+pub fn review(reel: Reel, track: Track, lag: Int = 0) -> Review {
   // The take is tallied from its own taps and its reel's footfalls. Each tap is a hit or a stray.
   claim result.tally.offsets == compare(track.taps, reel.footfall_times()).offsets
   claim result.tally == compare(track.taps, reel.footfall_times()).tally()
@@ -32,6 +33,10 @@ pub fn review(reel: Reel, track: Track) -> Review {
     if note.remark.is_praise() { is_flawless(note.tally) }
   }
 
+  // A late take is never told that it's rushing, or an early one that it's dragging.
+  claim result.lag == lag
+  claim every note in result.notes { not contradicts(note.remark, lag) }
+
   sync = compare(track.taps, reel.footfall_times())
   var notes = List<Note>(), said = List<Text>()
   for index in 0..reel.passages.size {
@@ -45,16 +50,16 @@ pub fn review(reel: Reel, track: Track) -> Review {
       if it.remark.is_praise() { is_flawless(it.tally) }
     }
 
-    note = note_on(reel, track, sync, index)
+    note = note_on(reel, track, sync, index, lag)
     repeats = said.count(words => words == note.words)
     said.push(note.words)
     notes.push(Note { ..note, words: reworded(note.remark, note.words, repeats) })
   }
 
-  Review { tally: sync.tally(), notes }
+  Review { tally: sync.tally(), notes, lag }
 }
 
-fn note_on(reel: Reel, track: Track, sync: Sync, index: Int) -> Note {
+fn note_on(reel: Reel, track: Track, sync: Sync, index: Int, lag: Int) -> Note {
   proved require 0 <= index < reel.passages.size
   proved require sync.offsets.size == reel.footfalls.size and sync.is_stray.size == track.taps.size
   claim result.passage == reel.passages[index]
@@ -62,6 +67,7 @@ fn note_on(reel: Reel, track: Track, sync: Sync, index: Int) -> Note {
     == sync.offsets[reel.count_before(result.passage.start)..reel.count_before(result.passage.end)]
   claim result.tally.strays == strays_in(reel, track, sync, index, index + 1, track.taps.size)
   claim if result.remark.is_praise() { is_flawless(result.tally) }
+  claim not contradicts(result.remark, lag)
 
   passage = reel.passages[index]
   offsets = sync.offsets[reel.count_before(passage.start)..reel.count_before(passage.end)]
@@ -73,7 +79,7 @@ fn note_on(reel: Reel, track: Track, sync: Sync, index: Int) -> Note {
   }
 
   tally = Tally { offsets, strays }
-  remark = remark_on(passage, tally, oddity(imagined))
+  remark = remark_on(passage, tally, oddity(imagined), lag)
   Note { passage, tally, remark, words: remark.words(passage) }
 }
 
@@ -93,7 +99,7 @@ fn oddity(imagined: [Species]) -> Species? {
 }
 
 // The director only mentions the worst thing.
-fn remark_on(passage: Passage, tally: Tally, creature: Species?) -> Remark {
+fn remark_on(passage: Passage, tally: Tally, creature: Species?, lag: Int) -> Remark {
   footfalls = tally.offsets.size
   taps = tally.hits() + tally.strays
   if passage.gait == :halt {
@@ -107,8 +113,11 @@ fn remark_on(passage: Passage, tally: Tally, creature: Species?) -> Remark {
   if tally.hits() * 4 < footfalls * 3 { return :out_of_step }
 
   drift = tally.drift() else panic("most of the footfalls were hit")
-  if drift > noticeable_drift { return :late }
-  if drift < -noticeable_drift { return :early }
+  if drift.abs() > noticeable_drift {
+    if tally.drift_given(lag) is none { return :out_of_step }
+    return if drift > 0 { :late } else { :early }
+  }
+
   is_clean = tally.hits() == footfalls and tally.strays == 0
   if is_clean and tally.score() >= 80 { :good } else { :ragged }
 }
@@ -118,6 +127,10 @@ pub fn Review.note_at(self, time: Int) -> Note? {
   @notes.first_where(
     note => note.passage.start <= time < max(note.passage.end, note.passage.start + 2200)
   )
+}
+
+spec fn contradicts(remark: Remark, lag: Int) -> Bool {
+  remark == :early and lag > 0 or remark == :late and lag < 0
 }
 
 spec fn is_flawless(tally: Tally) -> Bool {

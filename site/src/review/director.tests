@@ -54,7 +54,7 @@ test "three quarters of a passage's footfalls are enough to be only ragged" {
 
 test "a passage with every footfall hit needs 80% to be praised" {
   passage = Passage { gait: :trot, cover: none, start: 0, end: 600 }
-  expect [48, 49].map(off => remark_on(passage, Tally { offsets: [off, -off], strays: 0 }, none))
+  expect [48, 49].map(off => remark_on(passage, Tally { offsets: [off, -off], strays: 0 }, none, 0))
     == [:good, :ragged]
 }
 
@@ -88,6 +88,13 @@ test "a note gives its figures" {
     == "2 of 3 footfalls, 1 stray clop, 34 ms late"
   expect evidence(Tally { offsets: [-5], strays: 0 }) == "1 of 1 footfalls, 5 ms early"
   expect evidence(Tally { offsets: [], strays: 0 }) == "not a clop"
+}
+
+test "a figure is left out just if it points the other way from the take's lag" {
+  expect [-10, 0, 10].map(lag => evidence(Tally { offsets: [-5], strays: 0 }, lag: lag))
+    == ["1 of 1 footfalls, 5 ms early", "1 of 1 footfalls, 5 ms early", "1 of 1 footfalls"]
+  expect [-10, 0, 10].map(lag => evidence(Tally { offsets: [5], strays: 0 }, lag: lag))
+    == ["1 of 1 footfalls", "1 of 1 footfalls, 5 ms late", "1 of 1 footfalls, 5 ms late"]
 }
 
 test "the notes add up to the whole take" (times: List<u16>) {

@@ -38,12 +38,18 @@ fn Lineup.or_better(self, slip: Slip, recorded: Track, reel: Reel) -> Lineup {
   if score > @score { Lineup { slip, score } } else { self }
 }
 
-// The director's advice on a track that has this slip and this score now.
+// How late a track is that has this slip and this score now, if that's worth the director's advice.
+// It's negative for early.
+pub fn Lineup.lag(self, slip: Slip, score: Int) -> Int? {
+  claim result == if @score >= score + 10 { some(slip - @slip) } else { none }
+
+  if @score - score < worthwhile_gain { none } else { slip - @slip }
+}
+
 pub fn Lineup.advice(self, slip: Slip, score: Int) -> Text? {
   claim (result is not none) == (@score >= score + 10)
 
-  if @score - score < worthwhile_gain { return none }
-  lag = slip - @slip
+  lag = try @lag(slip, score)
   "Your track is {lag.abs()} ms {if lag > 0 { "late" } else { "early" }}. Lined up, it would score {@score}%."
 }
 
