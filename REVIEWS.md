@@ -1,5 +1,8 @@
 # Reviews
 
+The bugs below have since been fixed, and the owner has answered the questions. README.md says what
+holds today.
+
 ## 2027-01-09, at 4232cc0
 
 A second look at the same code, where the review below didn't go. One small bug, and five things for
