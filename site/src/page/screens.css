@@ -48,7 +48,7 @@ figcaption b { color: var(--foreground); font: 700 1.15rem/1.2 var(--font-headin
   figcaption small { font-size: 0.62rem; letter-spacing: 0.04em }
   figcaption b { font-size: 0.95rem }
 }
-@container (max-width: 16rem) {
+@media (max-width: 600px) and (orientation: landscape) {
   figure + figure small { display: none }
 }
 
