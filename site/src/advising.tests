@@ -1,15 +1,11 @@
 // The director's notes and figures, beside his advice on the whole take.
 import test_tabs { BrowserTab, css }
-import ./helpers { SilentSpeaker, linked_taps, open_kept, open_page, perfect, text_of }
+import ./helpers { SilentSpeaker, linked_taps, open_kept, open_link, perfect, text_of }
 import ./sound/speaker { Speaker }
 
 with test_tabs, Speaker = SilentSpeaker {}
 
 fn notes_and_figures(tab: BrowserTab) -> Text { text_of(tab, "#totals, .words, .facts") }
-
-fn open_link_of(tab: BrowserTab) -> BrowserTab {
-  open_page("/?taps={linked_taps(tab).map(tap => "{tap}").join("-")}&scene=stranger")
-}
 
 test "a take that's 200 ms late isn't told that it's rushing, and nor is its link" {
   tab = open_kept(perfect.map(tap => tap + 200))
@@ -30,7 +26,7 @@ test "a take that's 200 ms late isn't told that it's rushing, and nor is its lin
   ]
   expect facts[4].ends_with(", 2 ms late")
 
-  friend = open_link_of(tab)
+  friend = open_link(linked_taps(tab))
   expect notes_and_figures(friend) == notes_and_figures(tab) and friend.count(css("#advice")) == 0
   tab.click("Line it up")
   expect text_of(tab, "#score") == "100%"
@@ -101,6 +97,6 @@ test "nothing that the director says of a take contradicts his advice" (
   // A link has no slip, so it's only sure to earn the same advice if it can be lined up as well.
   is_steady = wobble == 0 or Int(turn) >= perfect.size
   if slip == 0 or is_steady and (lag + slip).abs() <= 300 {
-    expect notes_and_figures(open_link_of(tab)) == said
+    expect notes_and_figures(open_link(linked_taps(tab))) == said
   }
 }

@@ -1,5 +1,5 @@
 import test_tabs { css, open_tab, wait }
-import ./helpers { SilentSpeaker, open_page, play, text_of }
+import ./helpers { SilentSpeaker, drum, open_page, text_of }
 
 with test_tabs, Speaker = SilentSpeaker {}
 
@@ -52,15 +52,15 @@ test "the listener imagines what's tapped, whatever the film shows" {
   tab.click(each("Walk", "Trot", "Canter"))
   expect text_of(tab, "#imagined") == "Nothing yet" and tab.count(css(".screen .creature")) == 0
 
-  play(tab, [500, 300], 4)
+  drum(tab, [500, 300], 4)
   expect text_of(tab, "#imagined") == "A limping horse"
   expect tab.count(css(".screen .creature .leg")) == 4 and tab.count(css(".screen .bandage")) == 1
 
-  play(tab, [150], 7)
+  drum(tab, [150], 7)
   expect text_of(tab, "#imagined") == "A horse with 8 legs"
   expect tab.count(css(".screen .creature .leg")) == 8 and tab.count(css(".screen .bandage")) == 0
 
-  play(tab, [390, 60], 5)
+  drum(tab, [390, 60], 5)
   expect text_of(tab, "#imagined") == "Two horses"
     and tab.count(css(".screen .creature .horse")) == 2
 
@@ -72,9 +72,9 @@ test "the listener carries on when the rehearsal's film loops" {
   tab = open_tab("/")
   tab.set_frame_rate(4)
   wait(119s)
-  play(tab, [300], 9)
+  drum(tab, [300], 9)
   expect text_of(tab, "#on-film") == "Halt" and text_of(tab, "#imagined") == "A trotting horse"
-  play(tab, [300], 7)
+  drum(tab, [300], 7)
   expect text_of(tab, "#on-film") == "Walk" and text_of(tab, "#imagined") == "A trotting horse"
 }
 
@@ -82,7 +82,7 @@ test "the gap between two clops is kept when the rehearsal's film loops between 
   tab = open_page()
 
   // The walk's film is 122 s long, and the strip has a unit for each 5 ms.
-  play(tab, [121_700], 1)
+  drum(tab, [121_700], 1)
   wait(1500ms)
   tab.press("f")
   expect tab.count(css(".stray")) + tab.count(css(".tap")) == 2
@@ -95,7 +95,7 @@ test "the strip marks a hit, a miss and a second tap at the same footfall" {
   tab = open_tab("/")
 
   // The walk's footfalls are at 1200, 1650 and 2100.
-  play(tab, [1200, 60, 840], 1)
+  drum(tab, [1200, 60, 840], 1)
   wait(200ms)
   expect [".hit", ".missed", ".tap", ".stray"].map(mark => tab.count(css(mark))) == [2, 1, 2, 1]
 }

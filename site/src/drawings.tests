@@ -1,6 +1,6 @@
 // Reads back where things are drawn.
 import test_tabs { BrowserTab, css }
-import ./helpers { SilentSpeaker, open_page, play }
+import ./helpers { SilentSpeaker, drum, open_page }
 import ./sound/speaker { Speaker }
 
 with test_tabs, Speaker = SilentSpeaker {}
@@ -29,7 +29,7 @@ test "the strip has a late tap to the right of its footfall, and both under the 
 test "a stray behind the barn isn't given away during the take, but is in the screening" {
   tab = open_page()
   tab.click("Record The Stranger")
-  play(tab, [3000 + 15_150], 1)
+  drum(tab, [3000 + 15_150], 1)
   expect tab.count(css(".stray")) == 0 and tab.count(css(".tap")) == 1
 
   screening = paused_at(16_000, "15150")

@@ -1,6 +1,7 @@
 // Any run of edits, against a plain model that's written from the README's words.
 import test_tabs { BrowserTab, wait }
-import ./helpers { SilentSpeaker, linked_taps, open_kept, punch_in, reopen_last_take, text_of }
+import ./helpers { SilentSpeaker, cued, linked_taps, open_kept, punch_in }
+import ./helpers { reopen_last_take, text_of }
 import ./sound/speaker { Speaker }
 
 with test_tabs, Speaker = SilentSpeaker {}
@@ -69,11 +70,11 @@ fn punch(tab: BrowserTab, part: Part, presses: [Int], ending: Ending) {
   }
 }
 
-fn played(tab: BrowserTab) -> List<Int>? {
+fn played(tab: BrowserTab) -> List<Int> {
   tab.type("Position in the film", "0")
   tab.click("Play")
   tab.click("Pause")
-  Speaker.play.calls.last()?.args.cues.map(cue => cue.delay)
+  cued(0)
 }
 
 test "after any edits, the screening, the link and the last take play the same clops" (

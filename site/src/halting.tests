@@ -1,9 +1,8 @@
 // After a halt, the listener starts afresh.
-import json
 import test_tabs { BrowserTab, css, wait }
 import ./film/scenes { Scene }
-import ./helpers { SilentSpeaker, linked_taps, open_page, play, punch_in, record_take, text_of }
-import ./review/kept { KeptTake }
+import ./helpers { SilentSpeaker, begin_take, captions_of, drum, linked_taps, open_kept, open_link }
+import ./helpers { open_page, punch_in, record_take, text_of }
 import ./sound/speaker { Speaker }
 
 with test_tabs, Speaker = SilentSpeaker {}
@@ -25,30 +24,6 @@ fn legs(tab: BrowserTab) -> Int { tab.count(css(".screen .creature .leg")) }
 fn caption_at(tab: BrowserTab, time: Int) -> Text {
   tab.type("Position in the film", "{time.ceil_div(20) * 20}")
   caption(tab)
-}
-
-// Presses at these times, when the film is at `from`, and gives the caption after each.
-fn captions_of(tab: BrowserTab, from: Int, presses: [Int]) -> List<Text> {
-  var now = from, captions = List<Text>()
-  for press in presses {
-    play(tab, [press - now], 1)
-    captions.push(caption(tab))
-    now = press
-  }
-
-  captions
-}
-
-// Begins a take of Dry Gulch with these presses, and leaves it recording.
-fn begin_take(presses: [Int]) -> BrowserTab {
-  tab = open_page()
-  tab.click("Record Dry Gulch")
-  _ = captions_of(tab, -3000, presses)
-  tab
-}
-
-fn open_link(taps: [Int]) -> BrowserTab {
-  open_page("/?taps={taps.map(tap => "{tap}").join("-")}&scene=gulch")
 }
 
 test "a perfect Dry Gulch begins again on one leg after each halt" {
@@ -80,7 +55,7 @@ test "the director doesn't blame the walk for a limp in the trot" {
 }
 
 test "in a link, a second horse stands through the halt, and is gone at the next clop" {
-  tab = open_link((gulch + trot.map(tap => tap + 50)).sorted())
+  tab = open_link((gulch + trot.map(tap => tap + 50)).sorted(), scene: :gulch)
   expect caption_at(tab, 7000) == "Two horses, standing still"
   expect caption_at(tab, 8000) == unsure and tab.count(css(".screen .creature .horse")) == 1
   expect caption_at(tab, 9800) == "A walking horse"
@@ -88,7 +63,8 @@ test "in a link, a second horse stands through the halt, and is gone at the next
 }
 
 test "a limp has to be heard all over again, and stays in the menagerie meanwhile" {
-  tab = begin_take(limp)
+  tab = open_page()
+  begin_take(tab, limp, scene: :gulch)
   expect captions_of(tab, 5600, limp[..6].map(tap => tap + 6800)) == List<Text>.filled(6, unsure)
   expect tab.texts(css(".found h3")) == ["A limping horse"]
   expect captions_of(tab, 9400, limp[6..].map(tap => tap + 6800))
@@ -96,7 +72,8 @@ test "a limp has to be heard all over again, and stays in the menagerie meanwhil
 }
 
 test "a horse fresh from the saloon is found by the eleventh clop after a halt" {
-  tab = begin_take(trot)
+  tab = open_page()
+  begin_take(tab, trot, scene: :gulch)
   staggering = [8000, 8700, 8950, 9500, 10_400, 10_650, 11_300, 11_550, 12_400, 12_950]
   expect captions_of(tab, 5700, staggering) == List<Text>.filled(10, unsure)
   expect tab.texts(css(".found h3")) == ["A trotting horse"]
@@ -105,9 +82,7 @@ test "a horse fresh from the saloon is found by the eleventh clop after a halt" 
 }
 
 test "a kept take starts afresh when it's slipped, and so does a punch-in" {
-  tab = open_page()
-  tab.store(:local, "take/gulch", json.encode(KeptTake { taps: gulch }))
-  tab.click("Last take")
+  tab = open_kept(gulch, scene: :gulch)
   for _ in 0..10 { tab.click("Later") }
   expect text_of(tab, "#score") == "58%"
   expect caption_at(tab, 8080) == "A horse, standing still"
@@ -128,11 +103,11 @@ test "with no halt between two gaits, the listener holds on to the old animal" {
 }
 
 test "the listener goes by the silence, and not by the halt on film" {
-  clopped_through = open_link((gulch + [7000]).sorted())
+  clopped_through = open_link((gulch + [7000]).sorted(), scene: :gulch)
   expect caption_at(clopped_through, 8000) == "A trotting horse"
 
   // The walk behind the saloon is from 13,400 to 18,800.
-  gone_quiet = open_link(gulch.filter(tap => not (13_400 <= tap < 18_800)))
+  gone_quiet = open_link(gulch.filter(tap => not (13_400 <= tap < 18_800)), scene: :gulch)
   expect caption_at(gone_quiet, 18_800) == unsure and legs(gone_quiet) == 1
 }
 
@@ -141,8 +116,8 @@ test "a rehearsal starts afresh too, even if its film loops during the halt" {
 
   // The walk's film is 122 s long.
   wait(each(0s, 119s))
-  play(tab, [300], 6)
+  drum(tab, [300], 6)
   expect caption(tab) == "A trotting horse"
-  play(tab, [2300], 1)
+  drum(tab, [2300], 1)
   expect caption(tab) == unsure and legs(tab) == 1
 }

@@ -25,13 +25,50 @@ pub const perfect = Scene.stranger.reel().footfall_times()
 pub fn text_of(tab: BrowserTab, selector: Str) -> Text { tab.texts(css(selector)).join("|") }
 
 // Goes round these gaps so many times, with a press after each.
-pub fn play(tab: BrowserTab, gaps: [Int], times: Int) {
+pub fn drum(tab: BrowserTab, gaps: [Int], times: Int) {
   for _ in 0..times {
     for gap in gaps {
       wait(Duration.from_ms(gap))
       tab.press("f")
     }
   }
+}
+
+// Presses at these times in the film, which is now at `from`, and gives the time of the last.
+pub fn press_at(
+  tab: BrowserTab,
+  from: Int,
+  presses: [Int],
+  after_each: fn() = do_nothing,
+) -> ignorable Int {
+  var now = from
+  for press in presses {
+    drum(tab, [press - now], 1)
+    after_each()
+    now = press
+  }
+
+  now
+}
+
+pub fn do_nothing() {}
+
+// Presses in the same way, and gives the listener's caption after each.
+pub fn captions_of(tab: BrowserTab, from: Int, presses: [Int]) -> List<Text> {
+  var captions = List<Text>()
+  press_at(tab, from, presses, after_each: () => captions.push(text_of(tab, "#imagined")))
+  captions
+}
+
+// The delay before each clop, for each time that a track was handed to the speaker.
+pub fn playbacks() -> List<List<Int>> {
+  Speaker.play.calls.map(call => call.args.cues.map(cue => cue.delay))
+}
+
+// The times in the film of the clops that were last handed to the speaker, if it was at `from`.
+pub fn cued(from: Int) -> List<Int> {
+  delays = playbacks().last() else panic("nothing was played")
+  delays.map(delay => from + delay)
 }
 
 // A page with few frames, so that a whole scene is quick to run.
@@ -41,25 +78,34 @@ pub fn open_page(address: Str = "/") -> BrowserTab {
   tab
 }
 
+// This doesn't use the page's own code for links, since it checks that.
+pub fn link_to(taps: [Int], scene: Scene = :stranger) -> Text {
+  "/?taps={taps.map(tap => "{tap}").join("-")}&scene={scene.name}"
+}
+
+pub fn open_link(taps: [Int], scene: Scene = :stranger) -> BrowserTab {
+  open_page(link_to(taps, scene: scene))
+}
+
+// Begins a take with presses at these times, and gives the time of the last.
+pub fn begin_take(tab: BrowserTab, taps: [Int], scene: Scene = :stranger) -> ignorable Int {
+  tab.click("Record {scene.title}")
+  press_at(tab, -3000, taps)
+}
+
 // Records a scene with taps at these times, and waits until its screening has just begun.
 pub fn record_take(tab: BrowserTab, taps: [Int], scene: Scene = :stranger) {
-  tab.click("Record {scene.title}")
-  var now = -3000
-  for tap in taps {
-    wait(Duration.from_ms(tap - now))
-    tab.press("f")
-    now = tap
-  }
+  now = begin_take(tab, taps, scene: scene)
 
   // The film has to end, and the shells have to be still for two seconds.
   wait(Duration.from_ms(max(scene.reel().length - now, 2000)))
   expect becomes_true(1s, () => tab.is_visible("Pause"))
 }
 
-// Opens a take of The Stranger as its last take, which is quicker than recording it.
-pub fn open_kept(taps: [Int], slip: Int = 0) -> BrowserTab {
+// Opens a take as its scene's last take, which is quicker than recording it.
+pub fn open_kept(taps: [Int], slip: Int = 0, scene: Scene = :stranger) -> BrowserTab {
   tab = open_page()
-  tab.store(:local, "take/stranger", json.encode(KeptTake { taps, slip }))
+  tab.store(:local, "take/{scene.name}", json.encode(KeptTake { taps, slip }))
   tab.click("Last take")
   tab
 }
@@ -83,11 +129,6 @@ pub fn linked_taps(tab: BrowserTab) -> List<Int> {
 // to reach `until`.
 pub fn punch_in(tab: BrowserTab, note: Str, from: Int, presses: [Int], until: Int) {
   tab.click("Punch in on {note}")
-  var now = from - lead_time
-  for press in presses {
-    play(tab, [press - now], 1)
-    now = press
-  }
-
+  now = press_at(tab, from - lead_time, presses)
   wait(Duration.from_ms(until - now))
 }

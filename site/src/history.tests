@@ -1,11 +1,11 @@
 // Back and Forward.
 import test_tabs { css, wait }
-import ./helpers { SilentSpeaker, open_page, text_of, walk }
+import ./helpers { SilentSpeaker, link_to, open_page, text_of, walk }
 import ./sound/speaker { Speaker }
 
 with test_tabs, Speaker = SilentSpeaker {}
 
-const link = "/?taps={walk.map(tap => "{tap}").join("-")}&scene=stranger"
+const link = link_to(walk)
 
 test "Back from a rehearsal to a friend's link shows their take again" {
   tab = open_page(link)

@@ -1,7 +1,7 @@
 // The player's last take of each scene.
 import test_tabs { BrowserTab, css, in_row, wait }
 import ./film/scenes { Scene }
-import ./helpers { SilentSpeaker, open_page, play, record_take, text_of, walk }
+import ./helpers { SilentSpeaker, begin_take, cued, drum, open_page, record_take, text_of, walk }
 import ./sound/speaker { Speaker }
 
 with test_tabs, Speaker = SilentSpeaker {}
@@ -20,8 +20,7 @@ fn kept_taps(tab: BrowserTab, scene: Scene) -> List<Int> {
   tab.click(last_take(scene))
   tab.click("Play")
   tab.press("escape")
-  playback = Speaker.play.calls.last() else panic("nothing was played")
-  playback.args.cues.map(cue => cue.delay)
+  cued(0)
 }
 
 // A screening hushes the speaker as its tab unloads, when a fake one can't be reached any more. So
@@ -53,12 +52,12 @@ test "a take that's cut, dropped, empty or someone else's leaves the last one al
   tab = open_page()
   record_take(tab, walk)
   tab.press("r")
-  play(tab, [4200], 1)
+  drum(tab, [4200], 1)
   tab.click("Cut")
   expect kept_taps(tab, :stranger) == walk
 
   tab.click("Record The Stranger")
-  play(tab, [8000], 1)
+  drum(tab, [8000], 1)
   tab.hide()
   tab.show()
   expect kept_taps(tab, :stranger) == walk
@@ -84,7 +83,7 @@ test "each scene keeps its latest take, even a worse one that ends with the tab 
   record_take(tab, List.filled_by(16, i => 1200 + 300 * i), scene: :gulch)
   tab.press("escape")
   tab.click("Record The Stranger")
-  play(tab, [4200, 450, 450], 1)
+  drum(tab, [4200, 450, 450], 1)
   wait(27_900ms)
   tab.hide()
   tab.show()
@@ -145,13 +144,7 @@ test "in every tab, a scene's last take is the latest that was finished" (attemp
   for attempt in attempts {
     tab = if attempt.is_in_second_tab { tabs[1] } else { tabs[0] }
     taps = attempt.times.map(time => Int(time) % 20_000).sorted()
-    tab.click("Record {attempt.scene.title}")
-    var now = -3000
-    for tap in taps {
-      play(tab, [tap - now], 1)
-      now = tap
-    }
-
+    now = begin_take(tab, taps, scene: attempt.scene)
     length = attempt.scene.reel().length
     end = match attempt.ending {
       :cut | :drop => now
@@ -182,7 +175,7 @@ test "two tabs that finish together keep both their takes" {
   first.click("Record The Night Express")
   wait(1140ms)
   second.click("Record The Stranger")
-  play(first, [4200], 1)
+  drum(first, [4200], 1)
   second.press("f")
   wait(32s)
   for tab in [first, second] {

@@ -1,7 +1,7 @@
 // The page hands the listener the player's own taps, and nothing that depends on the film.
 import test_tabs { wait }
 import ./film/scenes { Scene }
-import ./helpers { SilentSpeaker, open_page, text_of }
+import ./helpers { SilentSpeaker, captions_of, open_page, text_of }
 import ./listener/listener { imagine }
 import ./sound/speaker { Speaker }
 
@@ -32,17 +32,10 @@ test "in a take and in its screening, the creature is the one that the taps so f
   taps = medley()
   tab = open_page()
   tab.click("Record {scene.title}")
-  var now = -3000, seen = Set<Text>()
-  for i, tap in taps {
-    wait(Duration.from_ms(tap - now))
-    now = tap
-    tab.press("f")
-    expect text_of(tab, "#imagined") == heard_blind(taps[..i + 1])
-    _ = seen.add(text_of(tab, "#imagined"))
-  }
-
-  expect seen.size >= 7
-  wait(Duration.from_ms(max(scene.reel().length - now, 2000) + 500))
+  captions = captions_of(tab, -3000, taps)
+  expect captions == List.filled_by(taps.size, i => heard_blind(taps[..i + 1]))
+  expect Set.of(captions).size >= 7
+  wait(Duration.from_ms(max(scene.reel().length - taps[taps.size - 1], 2000) + 500))
   for i, tap in taps {
     tab.type("Position in the film", "{tap}")
     expect text_of(tab, "#imagined") == heard_blind(taps[..i + 1])

@@ -1,16 +1,16 @@
 // The menagerie and the best scores.
 import test_tabs { css, wait }
-import ./helpers { SilentSpeaker, open_page, play, record_take, text_of }
+import ./helpers { SilentSpeaker, drum, open_page, record_take, text_of }
 import ./sound/speaker { Speaker }
 
 with test_tabs, Speaker = SilentSpeaker {}
 
 test "a creature joins the menagerie once, and is still there after a reload" {
   tab = open_page()
-  play(tab, [1000], 4)
+  drum(tab, [1000], 4)
   expect text_of(tab, ".finds") == "0 of 12 found"
-  play(tab, [1000], 3)
-  play(tab, [100], 8)
+  drum(tab, [1000], 3)
+  drum(tab, [100], 8)
   tab.reload()
   expect text_of(tab, ".finds") == "2 of 12 found"
   expect tab.texts(css(".found h3")) == ["A horsipede", "An enormous horse"]
@@ -50,7 +50,7 @@ test "each scene keeps its own best score, which a better take replaces" {
   tab.click("Record The Night Express")
 
   // Three of the 105 footfalls, dead on.
-  play(tab, [4200, 190, 190], 1)
+  drum(tab, [4200, 190, 190], 1)
   wait(33s)
   tab.click("Rehearse")
   record_take(tab, [1200])
@@ -66,7 +66,7 @@ test "a save that fails during a take is reported once the take is over" {
   tab.set_storage_full(true)
   tab.click("Record The Stranger")
   wait(3s)
-  play(tab, [300], 5)
+  drum(tab, [300], 5)
   expect text_of(tab, ".finds") == "1 of 12 found" and not tab.is_visible(notice)
   wait(31s)
   expect tab.is_visible("Your take of The Stranger") and tab.is_visible(notice)

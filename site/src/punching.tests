@@ -1,7 +1,7 @@
 // Punching in on a passage.
 import test_tabs { BrowserTab, css, wait }
 import ./film/scenes { Scene }
-import ./helpers { SilentSpeaker, linked_taps, open_kept, open_page, perfect, play, punch_in }
+import ./helpers { SilentSpeaker, cued, drum, linked_taps, open_kept, open_page, perfect, punch_in }
 import ./helpers { record_take, reopen_last_take, text_of, walk }
 import ./sound/speaker { Speaker }
 
@@ -9,12 +9,6 @@ with test_tabs, Speaker = SilentSpeaker {}
 
 const barn = "Trot behind the barn at 0:15"
 const first_trot = "Trot at 0:10"
-
-// The times in the film of the clops that were last handed to the speaker, if it was at `from`.
-fn cued(from: Int) -> List<Int> {
-  playback = Speaker.play.calls.last() else panic("nothing was played")
-  playback.args.cues.map(cue => from + cue.delay)
-}
 
 fn is_paused_at(tab: BrowserTab, timecode: Str) -> Bool {
   wait(2s)
@@ -200,11 +194,11 @@ test "the lamp is lit just while a press would count, which the slip moves" {
   punch_in(tab, barn, 12_000, [on - 1], until: on - 1)
   expect text_of(tab, "#lamp") == "Get ready. Presses don't count yet."
   for gap in [1, off - on - 1] {
-    play(tab, [gap], 1)
+    drum(tab, [gap], 1)
     expect text_of(tab, "#lamp.lit") == "Presses count now!"
   }
 
-  play(tab, [1], 1)
+  drum(tab, [1], 1)
   expect text_of(tab, "#lamp") == "Stop. Presses no longer count." and tab.count(css(".lit")) == 0
   wait(2500ms)
   expect linked_taps(tab) == walk.map(tap => tap + slip) + [14_880, 17_279]
@@ -223,7 +217,7 @@ test "the strip marks the stretch, with the new clops in it and not the old, and
   expect tab.count(css(".tap, .stray")) == 2
 
   // The horse is hidden for 8 of the 28 footfalls within the strip's reach.
-  play(tab, [2250], 1)
+  drum(tab, [2250], 1)
   expect tab.count(css(".horseshoe")) == 20 and tab.is_visible("Keep going!")
   expect tab.count(css(".tap")) == 3
   tab.press("escape")

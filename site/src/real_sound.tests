@@ -1,6 +1,6 @@
 // These use the browser's own Web Audio, where the other page tests have a fake speaker.
 import test_tabs { wait }
-import ./helpers { open_kept, open_page, play, text_of }
+import ./helpers { drum, open_kept, open_page, text_of }
 
 with test_tabs
 
@@ -28,7 +28,7 @@ test "a screening can be played, paused, left and reloaded with real sound" {
 test "a take outlasts a reload at The End, or in its screening" {
   tab = open_page()
   tab.click("Record The Stranger")
-  play(tab, [4200], 1)
+  drum(tab, [4200], 1)
   wait(each(30s, 32s))
   tab.reload()
   tab.click("Last take")

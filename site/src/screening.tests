@@ -1,7 +1,7 @@
 // The director's verdict and notes.
 import test_tabs { css, wait }
 import ./film/scenes { Scene }
-import ./helpers { SilentSpeaker, open_page, record_take, text_of }
+import ./helpers { SilentSpeaker, cued, open_page, record_take, text_of }
 import ./sound/speaker { Speaker }
 
 with test_tabs, Speaker = SilentSpeaker {}
@@ -40,7 +40,7 @@ test "choosing a note plays its passage, with the note over the film" {
   record_take(tab, flawed_take())
   tab.click(css(".note", showing: "the barn still has feet"))
   expect text_of(tab, "#timecode") == "0:14 / 0:31"
-  expect Speaker.play.calls.last()?.args.cues.map(cue => cue.delay)[..4] == [100, 400, 700, 3400]
+  expect cued(0)[..4] == [100, 400, 700, 3400]
   wait(1500ms)
   expect text_of(tab, ".comment") == "A horse behind the barn still has feet."
   expect text_of(tab, ".current .words") == "A horse behind the barn still has feet."

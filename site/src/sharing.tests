@@ -1,7 +1,7 @@
 // Screening other people's takes.
 import test_tabs { css, wait }
 import ./film/scenes { Scene }
-import ./helpers { SilentSpeaker, open_page, record_take, text_of }
+import ./helpers { SilentSpeaker, open_page, playbacks, record_take, text_of }
 import ./review/link { Take }
 import ./sound/speaker { Speaker }
 import ./track { Track }
@@ -22,7 +22,7 @@ test "a copied link plays the same take, with the same timing and the same notes
   expect friend.texts(css(".note")) == tab.texts(css(".note"))
   friend.click("Play")
   expect Speaker.play.calls.size == 2
-  expect Speaker.play.calls[1].args.cues.map(cue => cue.delay) == [1203, 1237, 9001]
+  expect playbacks()[1] == [1203, 1237, 9001]
 }
 
 test "a link names the scene that was recorded" {

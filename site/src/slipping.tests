@@ -1,6 +1,6 @@
 // Slipping a take's track.
 import test_tabs { BrowserTab, css, wait }
-import ./helpers { SilentSpeaker, linked_taps, open_kept, open_page, record_take }
+import ./helpers { SilentSpeaker, linked_taps, open_kept, open_link, open_page, record_take }
 import ./helpers { perfect, reopen_last_take, text_of, walk }
 import ./sound/speaker { Speaker }
 
@@ -138,6 +138,6 @@ test "the advice follows the slip, and isn't given about a friend's take" {
   late = perfect.map(tap => tap + 200)
   tab = open_kept(late, slip: -290)
   expect text_of(tab, "#advice") == "Your track is 90 ms early. Lined up, it would score 100%."
-  friend = open_page("/?taps={late.map(tap => "{tap}").join("-")}&scene=stranger")
+  friend = open_link(late)
   expect text_of(friend, "#score") == "35%" and friend.count(css("#advice")) == 0
 }

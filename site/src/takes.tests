@@ -1,19 +1,14 @@
 // Recording a take, and playing it back.
 import test_tabs { css, wait }
 import ./film/scenes { Scene }
-import ./helpers { SilentSpeaker, open_page, play, record_take, text_of }
+import ./helpers { SilentSpeaker, drum, open_page, playbacks, record_take, text_of }
 import ./sound/speaker { Speaker }
 
 with test_tabs, Speaker = SilentSpeaker {}
 
-// The delay before each clop, for each time that playback was started.
-fn playbacks() -> List<List<Int>> {
-  Speaker.play.calls.map(call => call.args.cues.map(cue => cue.delay))
-}
-
 test "a take counts down, and begins with nothing left from the rehearsal" {
   tab = open_page()
-  play(tab, [300], 6)
+  drum(tab, [300], 6)
   tab.click("Record The Stranger")
   expect text_of(tab, ".count") == "3" and text_of(tab, "#imagined") == "Nothing yet"
   expect tab.is_focused("Clop") and tab.is_visible("Stand by")
@@ -124,7 +119,7 @@ test "a slip onto R doesn't lose a take whose player is still clopping as the fi
   tab.click("Record The Stranger")
 
   // The film is 31,760 ms long.
-  play(tab, [3000 + 31_400, 300, 300], 1)
+  drum(tab, [3000 + 31_400, 300, 300], 1)
   wait(300ms)
   tab.press("r")
   wait(3s)
@@ -182,7 +177,7 @@ test "hiding the tab drops a take, and pauses a screening" {
 test "hiding the tab at The End keeps the take" {
   tab = open_page()
   tab.click("Record The Stranger")
-  play(tab, [3000 + 1200], 1)
+  drum(tab, [3000 + 1200], 1)
   wait(30s)
   expect tab.is_visible("The End") and tab.is_visible("Recording")
   tab.hide()
@@ -196,10 +191,10 @@ test "hiding the tab drops a take only while the horse is still going" {
   later = each(-500, 0, 1500, 2500)
   tab = open_page()
   tab.click("Record {scene.title}")
-  play(tab, [3000 + 1200], 1)
+  drum(tab, [3000 + 1200], 1)
 
   // A clop at the last moment, and another before it, keep the screening from beginning.
-  play(tab, [stopped + later - 1000 - 1200, 1000], 1)
+  drum(tab, [stopped + later - 1000 - 1200, 1000], 1)
   tab.hide()
   wait(1m)
   tab.show()
@@ -246,7 +241,7 @@ test "no notice is up during a take, where it could lie over the shells" {
     }
     "full storage" => {
       tab.set_storage_full(true)
-      play(tab, [300], 5)
+      drum(tab, [300], 5)
       "couldn't be saved"
     }
     else => "That link is damaged"
