@@ -69,6 +69,18 @@ test "the notes follow the advice, even for a lag that's more than a slip can ta
   expect not notes_and_figures(tab).contains("ms early")
 }
 
+test "a link has no slip, so its notes follow the advice that it earns itself" {
+  tab = open_kept(perfect.map(tap => tap + 200), slip: 300)
+  expect text_of(tab, "#score") == "60%"
+  expect text_of(tab, "#totals") == "88 of 90 footfalls, 2 stray clops"
+  expect tab.texts(css(".words"))[1] == "A fine horse, but it's in some other picture."
+
+  friend = open_link(linked_taps(tab))
+  expect text_of(friend, "#score") == "60%"
+  expect text_of(friend, "#totals") == "88 of 90 footfalls, 2 stray clops, 32 ms early"
+  expect friend.texts(css(".words"))[1] == "You're rushing. His feet get there before he does."
+}
+
 // The take has a steady lag and a slip, and from some footfall on it may be off by more or less.
 test "nothing that the director says of a take contradicts his advice" (
   lag_choice: u8,

@@ -121,3 +121,16 @@ test "a rehearsal starts afresh too, even if its film loops during the halt" {
   drum(tab, [2300], 1)
   expect caption(tab) == unsure and legs(tab) == 1
 }
+
+fn steady(gap: Int, from: Int, until: Int) -> List<Int> {
+  List.filled_by((until - from) / gap + 1, i => from + gap * i)
+}
+
+test "a second horse that stops while the first goes on has to be heard all over again" {
+  first = steady(300, 1200, 3300) + steady(200, 3600, 7400)
+  second = steady(300, 1260, 3360) + steady(200, 6460, 7460)
+  tab = open_link((first + second).sorted())
+  expect caption_at(tab, 6860) == "A horse with 6 legs"
+  expect caption_at(tab, 7060) == "Two horses" and tab.count(css(".screen .gray .leg")) == 4
+  expect caption_at(tab, 7260) == "Two horses" and tab.count(css(".screen .gray .leg")) == 6
+}

@@ -1,6 +1,6 @@
 // When notices are shown.
 import test_tabs { wait }
-import ./helpers { SilentSpeaker, drum, open_page, record_take, text_of }
+import ./helpers { SilentSpeaker, drum, open_kept, open_page, record_take, text_of }
 import ./sound/speaker { Speaker }
 
 with test_tabs, Speaker = SilentSpeaker {}
@@ -26,6 +26,19 @@ test "the notice of a dropped take is gone by the next take, and doesn't come ba
   expect not tab.is_visible(notice)
   wait(32s)
   expect tab.is_visible("Your take of The Stranger") and not tab.is_visible(notice)
+}
+
+test "the notice of a dropped take outlasts the professional's screening, and no other" {
+  notice = "Cut! You left the stage, so that take was dropped."
+  screening = each("Watch a professional", "Last take")
+  tab = open_kept([1200])
+  tab.press("r")
+  tab.hide()
+  tab.show()
+  tab.click(screening)
+  expect tab.is_visible(notice) == (screening == "Watch a professional")
+  tab.press("escape")
+  expect not tab.is_visible(notice)
 }
 
 test "no notice is up during a take, where it could lie over the shells" {

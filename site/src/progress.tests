@@ -79,3 +79,16 @@ test "watching someone else's take earns nothing" {
   tab.click("Rehearse")
   expect text_of(tab, ".finds") == "0 of 12 found" and tab.count(css(".best")) == 0
 }
+
+test "the first scene that has no best score is highlighted" {
+  (best_scores, highlighted) = each(
+    ("", "The Stranger"),
+    (`"stranger":0`, "Dry Gulch"),
+    (`"gulch":50`, "The Stranger"),
+    (`"stranger":0,"gulch":50,"express":100`, ""),
+  )
+  tab = open_page()
+  tab.store(:local, "progress", "\{\"best_scores\":\{{best_scores}}}")
+  tab.reload()
+  expect text_of(tab, ".scene.primary") == highlighted
+}

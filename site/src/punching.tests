@@ -1,8 +1,8 @@
 // Punching in on a passage.
 import test_tabs { BrowserTab, css, wait }
 import ./film/scenes { Scene }
-import ./helpers { SilentSpeaker, cued, drum, linked_taps, open_kept, open_page, perfect, punch_in }
-import ./helpers { record_take, reopen_last_take, text_of, walk }
+import ./helpers { SilentSpeaker, bar, cued, drum, linked_taps, open_kept, open_page, perfect }
+import ./helpers { punch_in, record_take, reopen_last_take, text_of, walk }
 import ./sound/speaker { Speaker }
 
 with test_tabs, Speaker = SilentSpeaker {}
@@ -202,6 +202,15 @@ test "the lamp is lit just while a press would count, which the slip moves" {
   expect text_of(tab, "#lamp") == "Stop. Presses no longer count." and tab.count(css(".lit")) == 0
   wait(2500ms)
   expect linked_taps(tab) == walk.map(tap => tap + slip) + [14_880, 17_279]
+}
+
+test "the desk names the passage, and its bar follows the film through it" {
+  tab = open_kept(walk)
+  punch_in(tab, barn, 12_000, [14_000], until: 14_000)
+  expect tab.texts(css(".desk h2")) == ["Punching in", "The Stranger: Trot behind the barn"]
+  expect bar(tab, "The passage so far") == "0 of 2400"
+  drum(tab, [2200], 1)
+  expect bar(tab, "The passage so far") == "1200 of 2400"
 }
 
 // Where these marks are on the strip, which has a unit for each 5 ms.

@@ -1,6 +1,6 @@
 // Recording a take.
 import test_tabs { css, wait }
-import ./helpers { SilentSpeaker, drum, open_page, playbacks, record_take, text_of }
+import ./helpers { SilentSpeaker, bar, drum, open_page, playbacks, record_take, text_of }
 import ./sound/speaker { Speaker }
 
 with test_tabs, Speaker = SilentSpeaker {}
@@ -117,4 +117,14 @@ test "the strip hides the footfalls behind the barn until the horse is out again
   expect tab.count(css(".horseshoe")) == 20 and tab.is_visible("Keep going!")
   wait(1250ms)
   expect tab.count(css(".horseshoe")) == 29 and tab.is_visible("the barn")
+}
+
+test "in the countdown, the desk names the scene, and its bar hasn't moved" {
+  tab = open_page()
+  tab.click("Record Dry Gulch")
+  wait(1s)
+  expect tab.texts(css(".desk h2")) == ["Stand by", "Scene 2: Dry Gulch"]
+  expect bar(tab, "The scene so far") == "0 of 37560"
+  drum(tab, [7000], 1)
+  expect bar(tab, "The scene so far") == "5000 of 37560"
 }

@@ -1,7 +1,8 @@
 // The director's verdict and notes.
 import test_tabs { css, wait }
 import ./film/scenes { Scene }
-import ./helpers { SilentSpeaker, cued, open_page, record_take, text_of }
+import ./helpers { SilentSpeaker, cued, open_kept, open_link, open_page, record_take, text_of }
+import ./listener/helpers as rhythms { tapped }
 import ./sound/speaker { Speaker }
 
 with test_tabs, Speaker = SilentSpeaker {}
@@ -53,4 +54,42 @@ test "a take with no clops is screened too, and leads on to the next scene" {
   expect text_of(tab, "#verdict") == "Did we lose the coconuts?"
   tab.click("Next scene")
   expect text_of(tab, ".title-card strong") == "Dry Gulch"
+}
+
+test "a halt with clops in it is scolded, and a silent one is praised" {
+  tab = open_link((Scene.gulch.reel().footfall_times() + [6500, 7000]).sorted(), scene: :gulch)
+  (words, facts) = (tab.texts(css(".words")), tab.texts(css(".facts")))
+  expect text_of(tab, "#score") == "97%"
+  expect words[1] == "The horse is standing still. So who was that?"
+  expect facts[1] == "0:06 · Halt · 2 stray clops"
+  expect words[5] == "Beautiful silence. I could hear the sagebrush."
+  expect facts[5] == "0:24 · Halt · not a clop"
+}
+
+test "each of four perfect canters in the open is praised in other words" {
+  tab = open_link(Scene.express.reel().footfall_times(), scene: :express)
+  words = tab.texts(css(".words"))
+  expect [0, 2, 4, 6].map(canter => words[canter]) == [
+    "Magnificent. My hat blew off.",
+    "Just like that. Don't change a thing.",
+    "I believe every hoof.",
+    "Give this person a raise.",
+  ]
+}
+
+test "the director complains of the creature that the listener heard" {
+  (gaps, complaint): (List<Int>, Text) = match each(0..4) {
+    0 => ([1000], "That horse is forty feet tall. Wrong picture.")
+    1 => ([180, 700], "I hear two legs. Where's the rest of him?")
+    2 => ([420, 420, 200], "I count three legs. The script says four.")
+    else => ([200], "Too many legs. Who's going to shoe all those?")
+  }
+
+  taps = tapped(gaps, 50).map(time => 1200 + time).filter(tap => tap < 10_000)
+  expect open_link(taps).texts(css(".words"))[0] == complaint
+}
+
+test "the last scene has no next one" {
+  tab = open_kept([1200], scene: :express)
+  expect tab.is_visible("Your take of The Night Express") and not tab.is_visible("Next scene")
 }

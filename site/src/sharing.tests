@@ -52,7 +52,15 @@ test "a friend's take leads on to recording the same scene" {
 }
 
 test "a damaged link says so, and opens the rehearsal" {
-  tab = open_page(each("/?scene=gulch&taps=1200-15", "/?scene=gulch", "/?scene=sequel&taps=5"))
+  tab = open_page(
+    each(
+      "/?scene=gulch&taps=1200-15",
+      "/?scene=gulch",
+      "/?scene=sequel&taps=5",
+      "/?taps=%2B1200&scene=stranger",
+      "/?taps=1200&scene=Stranger",
+    )
+  )
   expect tab.is_visible("That link is damaged, so its take can't be shown.")
   expect tab.is_visible("First, rehearse")
 }
@@ -86,4 +94,20 @@ test "the professional hits every footfall" {
   tab.click("Watch a professional")
   expect text_of(tab, "#score") == "100%" and text_of(tab, "#totals") == "90 of 90 footfalls"
   expect Speaker.play.calls[0].args.cues.size == 90
+}
+
+test "a link may have leading zeros, and other things in its query" {
+  expect text_of(open_page("/?scene=stranger&taps=01200&from=mail"), "#totals")
+    == "1 of 90 footfalls"
+  tab = open_page("/?from=mail")
+  expect tab.is_visible("First, rehearse") and tab.count(css(".toast")) == 0
+}
+
+test "the README's link scores 3%, and gives a limping horse" {
+  tab = open_page("/?taps=1200-1700-2000-2500-2800-3300-3600&scene=stranger")
+  expect text_of(tab, "#score") == "3%"
+  expect text_of(tab, "#totals") == "4 of 90 footfalls, 3 stray clops, 25 ms early"
+  tab.click("Play")
+  wait(4s)
+  expect text_of(tab, "#imagined") == "A limping horse"
 }
