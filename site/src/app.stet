@@ -36,13 +36,13 @@ view Page() {
     </header>
     <Screens/>
     <Strip/>
-    if studio.review is some(review) {
-      <Screening review={review}/>
+    if studio.phase is :screening(artist) and studio.review is some(review) {
+      <Screening artist={artist} review={review}/>
     } else {
       <Desk/>
     }
     <Menagerie/>
     // A toast would hide the film.
-    if studio.phase != :recording { <toasts.ToastList/> }
+    if not studio.is_on_air { <toasts.ToastList/> }
   </main>
 }

@@ -6,14 +6,14 @@ import ./studio
 pub view Cards() {
   live note = studio.review?.note_at(projector.time)
 
-  if projector.time < 0 and studio.phase == :recording {
+  if projector.time < 0 and studio.is_on_air {
     <div class="title-card">
       <small>"Scene {studio.scene.number()}"</small>
       <strong>{studio.scene.title}</strong>
       <em>{studio.scene.summary}</em>
       <span class="count">{(-projector.time).ceil_div(1000)}</span>
     </div>
-  } else if projector.time >= studio.reel.length - 900 and studio.phase != :rehearsing {
+  } else if projector.time >= studio.reel.length - 900 and not studio.is_rehearsing {
     <div class="title-card"><strong>"The End"</strong></div>
   } else if @note is some(note) {
     <p class="comment"><Icon name={icons.megaphone}/>{note.words}</p>

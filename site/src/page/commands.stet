@@ -15,8 +15,8 @@ pub table Command | label: Str        | keys: Str {
 // R is next to F, so during a take it does nothing.
 live available: List<Command> = match studio.phase {
   :rehearsing => []
-  :recording => [:cut]
-  :screening => [:retake, :try_it, :leave, :toggle]
+  :recording | :punching(_) => [:cut]
+  :screening(_) => [:retake, :try_it, :leave, :toggle]
 }
 
 var listener = shortcuts.Listener()

@@ -19,13 +19,14 @@ table advice(gait: Gait) -> Str {
 pub view Desk() {
   <div class="desk">
     <Shells/>
-    if studio.phase == :rehearsing {
-      <Rehearsal/>
-      <SceneList/>
-    } else if studio.punch is some(punch) {
-      <PunchIn punch={punch}/>
-    } else {
-      <Recording/>
+    match studio.phase {
+      :rehearsing => {
+        <Rehearsal/>
+        <SceneList/>
+      }
+      :recording => <Recording/>
+      :punching(punch) => <PunchIn punch={punch}/>
+      :screening(_) => {}
     }
   </div>
 }

@@ -7,16 +7,16 @@ import ./commands { CommandButton }
 import ./cutting { CuttingBench }
 import ./projector
 import ./sharing { CopyLink }
-import ./studio
+import ./studio { Artist }
 import ./transport { Transport, timecode }
 
-pub view Screening(review: Review) {
+pub view Screening(artist: Artist, review: Review) {
   live current_start = review.note_at(projector.time)?.passage.start
 
   <Transport/>
   if studio.can_edit { <CuttingBench/> }
   <div class="screening">
-    <Verdict review={review}/>
+    <Verdict artist={artist} review={review}/>
     <section>
       <h2>"The director's notes"</h2>
       <ol>
@@ -28,11 +28,11 @@ pub view Screening(review: Review) {
   </div>
 }
 
-view Verdict(review: Review) {
+view Verdict(artist: Artist, review: Review) {
   live score = review.tally.score()
 
   <section class="verdict">
-    <h2>"{studio.artist.credit} of {studio.scene.title}"</h2>
+    <h2>"{artist.credit} of {studio.scene.title}"</h2>
     <div class="result" role="status">
       <strong id="score">"{@score}%"</strong>
       <div>
@@ -44,7 +44,7 @@ view Verdict(review: Review) {
       <p id="advice"><Icon name={icons.megaphone}/>{advice}</p>
     }
     <div class="row">
-      if studio.artist == :player {
+      if artist == :player {
         <CommandButton command={:retake} class="primary"/>
         if studio.scene.next() is some(next) {
           <button on.click={studio.record(next)}>"Next scene"</button>

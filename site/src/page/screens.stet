@@ -14,11 +14,11 @@ pub view Screens() {
     <figure>
       <div
         class="screen film"
-        data-scene={if studio.phase == :rehearsing { none } else { some(studio.scene.name) }}
+        data-scene={if studio.is_rehearsing { none } else { some(studio.scene.name) }}
       >
         <Picture reel={studio.reel} time={projector.time}/>
         <Cards/>
-        if studio.punch is some(punch) { <Lamp punch={punch}/> }
+        if studio.phase is :punching(punch) { <Lamp punch={punch}/> }
       </div>
       <Caption heading="On film" longest={@longest_label else "Halt"}>
         <b id="on-film">{studio.reel.passage_at(projector.time)?.label() else "Halt"}</b>

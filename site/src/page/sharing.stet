@@ -47,13 +47,12 @@ pub fn open_link() {
   if scene is none and taps is none { return }
   if scene is some(name) and taps is some(text) and read_take(name, text) is some(sent) {
     // A take that's showing carries on, as it should through the link to the menagerie.
-    is_showing =
-      studio.phase == :screening and studio.artist == :friend and studio.current_take == sent
+    is_showing = studio.phase == :screening(:friend) and studio.current_take == sent
     if not is_showing {
       studio.open_take(sent.scene, Tape { recorded: sent.track }, :friend)
     }
 
-    await until studio.phase != :screening
+    await until not studio.is_screening
   } else {
     toasts.show("That link is damaged, so its take can't be shown.", kind: :error)
   }

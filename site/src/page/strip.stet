@@ -38,7 +38,7 @@ pub view Strip() {
     />
     <g transform="translate({-x(projector.time)} 0)">
       for passage in studio.reel.passages key passage.start { <Heading passage={passage}/> }
-      if studio.punch?.stretch is some(stretch) { <StretchMark stretch={stretch}/> }
+      if studio.phase is :punching(punch) { <StretchMark stretch={punch.stretch}/> }
       for i in @footfalls.0..@footfalls.1 {
         footfall = studio.reel.footfalls[i]
         if not is_secret(footfall.at) {
@@ -57,7 +57,7 @@ pub view Strip() {
 // While the horse is out of sight, the strip gives away nothing about its hooves.
 fn is_secret(time: Int) -> Bool {
   passage = studio.reel.passage_at(time) else return false
-  passage.cover is not none and studio.phase == :recording and projector.time < passage.end
+  passage.cover is not none and studio.is_on_air and projector.time < passage.end
 }
 
 view Heading(passage: Passage) {

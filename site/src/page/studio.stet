@@ -22,7 +22,7 @@ const countdown = 3000
 // A screening's controls take the place of the shells, so it waits this long after the last clop.
 const stillness = 2000
 
-pub type Phase = rehearsing | recording | screening
+pub type Phase = rehearsing | recording | punching(Punch) | screening(Artist)
 
 // Who made the track.
 pub table Artist | credit: Str {
@@ -31,47 +31,50 @@ pub table Artist | credit: Str {
   professional   | "A professional's take"
 }
 
-pub var artist = Artist.player
 pub var phase = Phase.rehearsing
 pub var practice_gait = Gait.walk
 pub var scene = Scene.stranger
-pub var tape = Tape {}
 
-// The punch-in that's being recorded. The tape isn't touched until that's finished.
-pub var punch: Punch? = none
+// A punch-in leaves this as it is, until it's finished.
+pub var tape = Tape {}
 
 // The tape as it was before each edit of the take that's showing.
 var history = undo.History<Tape>.new(max_steps: Size.max_items())
 
-// When the shells were last struck. That may be after the film's end, and so not in the track.
-var last_clop = 0
+// When the shells were last struck in this phase. That may be after the film's end, and so not in
+// the track.
+var last_clop: Int? = none
 
-// A rehearsal has no slip, and remembers taps from before its film looped.
-pub live track = if @phase == :rehearsing {
-  @tape.recorded
-} else {
-  (@punch?.tape() else @tape).track(@reel.length)
+pub live is_rehearsing = @phase is :rehearsing
+pub live is_on_air = @phase is :recording | :punching(_)
+pub live is_screening = @phase is :screening(_)
+
+pub live track = match @phase {
+  // A rehearsal has no slip, and remembers taps from before its film looped.
+  :rehearsing => @tape.recorded
+  :punching(punch) => punch.tape().track(@reel.length)
+  :recording | :screening(_) => @tape.track(@reel.length)
 }
 
 pub live current_take = Take { scene: @scene, track: @track }
-pub live reel = if @phase == :rehearsing { practice_reel(@practice_gait) } else { @scene.reel() }
+pub live reel = if @is_rehearsing { practice_reel(@practice_gait) } else { @scene.reel() }
 pub live sync = compare(@track.taps, @reel.footfall_times())
 
-pub live review = if @phase == :screening {
+pub live review = if @is_screening {
   some(director.review(@reel, @track, lag: @lag))
 } else {
   none
 }
 
 pub live can_edit =
-  @phase == :screening and @artist == :player and not @tape.recorded.taps.is_empty()
+  @phase == :screening(:player) and not @tape.recorded.taps.is_empty()
 
 pub live can_undo = @history.can_undo()
 
 // This follows the recorded taps and not the slip, so that it isn't worked out again for each slip.
 live recorded = @tape.recorded
 
-pub live best_lineup = if @phase == :screening {
+pub live best_lineup = if @is_screening {
   some(lineup.line_up(@recorded, @reel))
 } else {
   none
@@ -80,7 +83,7 @@ pub live best_lineup = if @phase == :screening {
 // A friend's take shows no advice, but its notes agree with the advice that it earns.
 live lag = @best_lineup?.lag(@tape.slip, @sync.tally().score()) else 0
 
-live heard = @punch?.heard() else @track
+live heard = if @phase is :punching(punch) { punch.heard() } else { @track }
 live latest_tap: Int? = @heard.taps.get(@heard.count_by(projector.time) - 1)
 
 // This follows the latest tap and not the time, so that it isn't worked out again for each frame.
@@ -88,11 +91,10 @@ pub live dream = if @latest_tap is some(tap) { imagine_at(@heard, tap) } else { 
 
 // A tap is timed by its event's stamp, so neither the frame rate nor a busy page can move it.
 pub fn clop(stamp: F64) {
-  if @phase == :screening { return }
+  if @is_screening { return }
   Speaker.clop(@heard.taps.size, stamp)
   wake_speaker()
   time = projector.time_at(stamp)
-  @last_clop = time
   projector.advance_to(stamp)
 
   // A slip can put this clop ahead of the film, where the daydream hasn't got to yet.
@@ -103,8 +105,9 @@ pub fn clop(stamp: F64) {
 
 // Returns whether a tap at this time counts.
 fn record_tap(time: Int) -> Bool {
-  if edit @punch is some(punch) { return punch.press(time) }
-  counts = @phase == :rehearsing or 0 <= time <= @reel.length
+  @last_clop = time
+  if edit @phase is :punching(punch) { return punch.press(time) }
+  counts = @is_rehearsing or 0 <= time <= @reel.length
   if counts { @tape.recorded.record(time) }
   counts
 }
@@ -117,58 +120,63 @@ pub action wake_speaker() {
 
 pub fn practice(gait: Gait) { @practice_gait = gait }
 
-pub fn rehearse() { begin(:rehearsing) }
+// Every change of phase comes through here. It silences the last, and holds the film at `time`.
+fn enter(phase: Phase, scene: Scene, tape: Tape, time: Int) {
+  // Someone who only watches the professional hasn't begun again.
+  if phase != :screening(:professional) { offer_retake.stop() }
+  seek(time)
+  @phase = phase
+  @scene = scene
+  @tape = tape
+  @last_clop = none
+}
 
-pub fn record(chosen: Scene) {
-  @scene = chosen
-  begin(:recording, from: -countdown)
+pub fn rehearse() { begin(:rehearsing, @scene, 0) }
+
+pub fn record(scene: Scene) { begin(:recording, scene, -countdown) }
+
+// Rolls the film with a blank tape.
+fn begin(phase: Phase, scene: Scene, from: Int) {
+  enter(phase, scene, Tape {}, from)
+  projector.roll(from)
+  turn_to("shells")
 }
 
 pub fn punch_in(passage: Passage) {
-  pause()
-  started = Punch(@tape, @reel, passage)
-  @phase = :recording
-  @punch = started
-  @last_clop = passage.start - countdown
-  play_guide(started.guide(), passage.start - countdown)
-  show_shells()
+  punch = Punch(@tape, @reel, passage)
+  from = passage.start - countdown
+  enter(:punching(punch), @scene, @tape, from)
+  play_guide(punch.guide(), from)
+  turn_to("shells")
+}
+
+// Goes back to the screening, paused. It's still the same take, so its edits can still be undone.
+fn punch_out(passage: Passage) {
+  enter(:screening(:player), @scene, @tape, run_up(passage))
+  turn_to("play")
 }
 
 pub fn retake() {
-  if @punch?.passage is some(passage) { punch_in(passage) } else { record(@scene) }
+  if @phase is :punching(punch) { punch_in(punch.passage) } else { record(@scene) }
 }
 
 pub fn cut() {
-  if @punch?.passage is some(passage) { punch_out(passage) } else { rehearse() }
-}
-
-// Goes back to the screening of the take, paused.
-fn punch_out(passage: Passage) {
-  screen(@scene, @tape, :player)
-  seek(run_up(passage))
-  Window.focus("play")
-  Window.scroll_into_view("screens")
+  if @phase is :punching(punch) { punch_out(punch.passage) } else { rehearse() }
 }
 
 // A passage is shown from a little before it, to leave time to look up.
 pub fn run_up(passage: Passage) -> Int { max(passage.start - 1000, 0) }
 
+// Puts up another take, paused at its start, with nothing to undo.
 fn screen(scene: Scene, tape: Tape, artist: Artist) {
-  seek(0)
-  @phase = :screening
-  @artist = artist
-  @scene = scene
-  @tape = tape
-  @punch = none
+  @history.clear()
+  enter(:screening(artist), scene, tape, 0)
 }
 
 // It waits for Play, since a browser allows no sound before a press.
 pub fn open_take(scene: Scene, tape: Tape, artist: Artist) {
-  offer_retake.stop()
-  @history.clear()
   screen(scene, tape, artist)
-  Window.focus("play")
-  Window.scroll_into_view("screens")
+  turn_to("play")
 }
 
 pub fn demonstrate() {
@@ -177,20 +185,9 @@ pub fn demonstrate() {
   Window.scroll_into_view("screens")
 }
 
-fn begin(next: Phase, from: Int = 0) {
-  offer_retake.stop()
-  pause()
-  @phase = next
-  @tape = Tape {}
-  @punch = none
-  @history.clear()
-  @last_clop = from
-  projector.roll(from)
-  show_shells()
-}
-
-fn show_shells() {
-  Window.focus("shells")
+// Focuses the control with this id, and brings the screens into sight.
+fn turn_to(control: Str) {
+  Window.focus(control)
   Window.scroll_into_view("screens")
 }
 
@@ -281,29 +278,35 @@ task run_film {
     now = await Window.next_frame()
     projector.advance_to(now)
     if not projector.is_rolling { continue }
-    if @punch is some(punch) {
-      if projector.time < max(punch.passage.end, @last_clop) + stillness { continue }
-      finish_punch(punch)
-      play(projector.time)
-    } else if projector.time >= @reel.length {
-      end_reel()
+    match @phase {
+      :rehearsing => if projector.time >= @reel.length { loop_practice() }
+      :recording => finish_take_if_over()
+      :punching(punch) => finish_punch_if_over(punch)
+      :screening(_) => if projector.time >= @reel.length { stop_at_end() }
     }
   }
 }
 
-fn end_reel() {
-  match @phase {
-    :rehearsing => loop_practice()
-    :recording => {
-      if projector.time < @last_clop + stillness { return }
-      finish_take()
-      play(0)
-    }
-    :screening => {
-      play.stop()
-      projector.hold(@reel.length)
-    }
-  }
+fn stop_at_end() {
+  play.stop()
+  projector.hold(@reel.length)
+}
+
+fn are_shells_still() -> Bool {
+  time = @last_clop else return true
+  projector.time >= time + stillness
+}
+
+fn finish_take_if_over() {
+  if projector.time < @reel.length or not are_shells_still() { return }
+  finish_take()
+  play(0)
+}
+
+fn finish_punch_if_over(punch: Punch) {
+  if projector.time < punch.passage.end + stillness or not are_shells_still() { return }
+  finish_punch(punch)
+  play(projector.time)
 }
 
 fn finish_take() {
@@ -367,10 +370,9 @@ task mind_hiding {
     if Window.is_visible() { continue }
     match @phase {
       :rehearsing => {}
-      :screening => pause()
-      :recording if @punch is some(punch) => {
-        if projector.exact_time() < punch.passage.end { cut() } else { finish_punch(punch) }
-      }
+      :screening(_) => pause()
+      :punching(punch) if projector.exact_time() >= punch.passage.end => finish_punch(punch)
+      :punching(punch) => punch_out(punch.passage)
       :recording if @reel.count_before(projector.time) == @reel.footfalls.size => finish_take()
       :recording => {
         rehearse()

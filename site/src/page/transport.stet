@@ -15,7 +15,7 @@ pub fn play_or_pause() {
 
 pub view Transport() {
   <div class="transport">
-    <button id="play" class.primary={studio.artist != :player} on.click={play_or_pause()}>
+    <button id="play" class.primary={studio.phase != :screening(:player)} on.click={play_or_pause()}>
       if projector.is_rolling or studio.play.running {
         <Icon name={icons.pause}/>
         "Pause"
