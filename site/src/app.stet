@@ -2,7 +2,9 @@ import router
 import widgets/toasts
 import ./page/commands { press_key }
 import ./page/desk { Desk }
+import ./page/editing
 import ./page/menagerie { Menagerie }
+import ./page/playback
 import ./page/progress
 import ./page/projector
 import ./page/sharing
@@ -15,10 +17,10 @@ import ./sound/speaker { Speaker, WebSpeaker }
 with Speaker = WebSpeaker {}
 
 // Only two actions start a track, so that stopping those is enough to keep the speaker quiet.
-claim never uses Speaker.play except [studio.play, studio.play_guide]
+claim never uses Speaker.play except [playback.play, playback.play_guide]
 
 // Only the end of the player's own recording, an edit or an undo replaces a kept take.
-claim never uses progress.keep_take except [studio.finish_take, studio.revise, studio.undo_edit]
+claim never uses progress.keep_take except [studio.finish_take, editing.revise, editing.undo_edit]
 
 task open_studio { projector.roll(0) }
 

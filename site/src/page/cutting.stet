@@ -1,6 +1,7 @@
 // The controls that slip the player's own take, and undo its edits.
 import icons { Icon }
 import ../review/tape { slip_step }
+import ./editing
 import ./studio
 
 fn describe(slip: Int) -> Text {
@@ -14,7 +15,7 @@ pub view CuttingBench() {
     <div class="slip">
       <button
         aria-disabled={studio.tape.slipped_by(-slip_step) is none}
-        on.click={studio.slip_by(-slip_step)}
+        on.click={editing.slip_by(-slip_step)}
       >
         <Icon name={icons.chevron_left}/>
         "Earlier"
@@ -22,14 +23,14 @@ pub view CuttingBench() {
       <output id="slip" aria-label="Slip">{describe(studio.tape.slip)}</output>
       <button
         aria-disabled={studio.tape.slipped_by(slip_step) is none}
-        on.click={studio.slip_by(slip_step)}
+        on.click={editing.slip_by(slip_step)}
       >
         "Later"
         <Icon name={icons.chevron_right}/>
       </button>
     </div>
-    <button on.click={studio.line_up()}><Icon name={icons.magnet}/>"Line it up"</button>
-    <button aria-disabled={not studio.can_undo} on.click={studio.undo_edit()}>
+    <button on.click={editing.line_up()}><Icon name={icons.magnet}/>"Line it up"</button>
+    <button aria-disabled={not editing.can_undo} on.click={editing.undo_edit()}>
       <Icon name={icons.undo_2}/>
       "Undo"
     </button>

@@ -5,6 +5,8 @@ import ../review/matching { tolerance }
 import ../review/remarks { evidence, verdict }
 import ./commands { CommandButton }
 import ./cutting { CuttingBench }
+import ./editing
+import ./playback
 import ./projector
 import ./sharing { CopyLink }
 import ./studio { Artist }
@@ -14,7 +16,7 @@ pub view Screening(artist: Artist, review: Review) {
   live current_start = review.note_at(projector.time)?.passage.start
 
   <Transport/>
-  if studio.can_edit { <CuttingBench/> }
+  if editing.can_edit { <CuttingBench/> }
   <div class="screening">
     <Verdict artist={artist} review={review}/>
     <section>
@@ -40,7 +42,7 @@ view Verdict(artist: Artist, review: Review) {
         <p id="totals">{evidence(review.tally, lag: review.lag)}</p>
       </div>
     </div>
-    if studio.can_edit and studio.best_lineup?.advice(studio.tape.slip, @score) is some(advice) {
+    if editing.can_edit and studio.best_lineup?.advice(studio.tape.slip, @score) is some(advice) {
       <p id="advice"><Icon name={icons.megaphone}/>{advice}</p>
     }
     <div class="row">
@@ -77,7 +79,7 @@ view NoteRow(note: Note, lag: Int, is_current: Bool) {
         </small>
       </span>
     </button>
-    if studio.can_edit {
+    if editing.can_edit {
       <button
         class="punch"
         aria-label="Punch in on {note.passage.label()} at {timecode(note.passage.start)}"
@@ -90,6 +92,6 @@ view NoteRow(note: Note, lag: Int, is_current: Bool) {
 }
 
 fn watch(note: Note) {
-  studio.play(studio.run_up(note.passage))
+  playback.play(playback.run_up(note.passage))
   Window.scroll_into_view("screens")
 }

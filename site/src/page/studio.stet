@@ -1,5 +1,4 @@
 // What's going on in the studio: a rehearsal, the recording of a take or a passage, or a screening.
-import extra/undo
 import widgets/toasts
 import ../film/gait { Gait }
 import ../film/reel { Passage }
@@ -13,6 +12,8 @@ import ../review/sync { compare }
 import ../review/tape { Tape }
 import ../sound/speaker { Speaker }
 import ../track { Track }
+import ./editing
+import ./playback
 import ./progress
 import ./projector
 
@@ -38,9 +39,6 @@ pub var scene = Scene.stranger
 // A punch-in leaves this as it is, until it's finished.
 pub var tape = Tape {}
 
-// The tape as it was before each edit of the take that's showing.
-var history = undo.History<Tape>.new(max_steps: Size.max_items())
-
 // When the shells were last struck in this phase. That may be after the film's end, and so not in
 // the track.
 var last_clop: Int? = none
@@ -65,11 +63,6 @@ pub live review = if @is_screening {
 } else {
   none
 }
-
-pub live can_edit =
-  @phase == :screening(:player) and not @tape.recorded.taps.is_empty()
-
-pub live can_undo = @history.can_undo()
 
 // This follows the recorded taps and not the slip, so that it isn't worked out again for each slip.
 live recorded = @tape.recorded
@@ -124,7 +117,7 @@ pub fn practice(gait: Gait) { @practice_gait = gait }
 fn enter(phase: Phase, scene: Scene, tape: Tape, time: Int) {
   // Someone who only watches the professional hasn't begun again.
   if phase != :screening(:professional) { offer_retake.stop() }
-  seek(time)
+  playback.seek(time)
   @phase = phase
   @scene = scene
   @tape = tape
@@ -146,13 +139,13 @@ pub fn punch_in(passage: Passage) {
   punch = Punch(@tape, @reel, passage)
   from = passage.start - countdown
   enter(:punching(punch), @scene, @tape, from)
-  play_guide(punch.guide(), from)
+  playback.play_guide(punch.guide(), from)
   turn_to("shells")
 }
 
 // Goes back to the screening, paused. It's still the same take, so its edits can still be undone.
 fn punch_out(passage: Passage) {
-  enter(:screening(:player), @scene, @tape, run_up(passage))
+  enter(:screening(:player), @scene, @tape, playback.run_up(passage))
   turn_to("play")
 }
 
@@ -164,12 +157,9 @@ pub fn cut() {
   if @phase is :punching(punch) { punch_out(punch.passage) } else { rehearse() }
 }
 
-// A passage is shown from a little before it, to leave time to look up.
-pub fn run_up(passage: Passage) -> Int { max(passage.start - 1000, 0) }
-
 // Puts up another take, paused at its start, with nothing to undo.
 fn screen(scene: Scene, tape: Tape, artist: Artist) {
-  @history.clear()
+  editing.forget_edits()
   enter(:screening(artist), scene, tape, 0)
 }
 
@@ -181,7 +171,7 @@ pub fn open_take(scene: Scene, tape: Tape, artist: Artist) {
 
 pub fn demonstrate() {
   screen(:stranger, Tape { recorded: Track(Scene.stranger.reel().footfall_times()) }, :professional)
-  play(0)
+  playback.play(0)
   Window.scroll_into_view("screens")
 }
 
@@ -189,88 +179,6 @@ pub fn demonstrate() {
 fn turn_to(control: Str) {
   Window.focus(control)
   Window.scroll_into_view("screens")
-}
-
-pub action play(from: Int) {
-  restart if running
-
-  // A track is never played over the last one, or handed to an audio clock that's still waking.
-  claim before Speaker.play(_) { Speaker.hush called }
-  claim before Speaker.play(_) {
-    last Speaker.wake returned answer and answer is not :timed_out
-  }
-
-  // Once the sound has stopped, it takes another Play to start the track or the film again.
-  claim after Speaker.wait_for_stop() returned :stopped(_) {
-    Speaker.play never called and projector.roll never called
-  }
-
-  pause_at(from)
-  loop {
-    var woken = await Speaker.wake()
-
-    // Cues on a stopped clock would all be late, so the film rolls in silence until it wakes.
-    if woken is :timed_out { projector.roll(projector.time) }
-    while woken is :timed_out { woken = await Speaker.wake() }
-
-    // The whole track is handed to the audio clock at once, so a slow frame can't disturb it. That
-    // takes a while on a slow device, so the film's clock is set first.
-    (start, end) = (projector.time, @reel.length)
-    projector.roll(start, after: speaker.lead_time)
-    Speaker.play(@track.cues(start))
-
-    match await Speaker.wait_for_stop() {
-      // The film is held where the sound got to, so that Play neither skips a clop nor repeats one.
-      :stopped(played) => return pause_at(min(start + played, end))
-      :false_start => pause_at(start)
-      else => return
-    }
-  }
-}
-
-// Rolls the film for a punch-in, with the old clops that lead up to it.
-action play_guide(guide: Track, from: Int) {
-  restart if running
-
-  // The old clops are never played over others, or handed to an audio clock that's still waking.
-  claim before Speaker.play(_) { Speaker.hush called }
-  claim before Speaker.play(_) {
-    last Speaker.wake returned answer and answer is not :timed_out
-  }
-
-  // Once the film has started, nothing that the sound does can hold it or move it.
-  claim after projector.roll(_, _) returned _ {
-    projector.roll never called and projector.hold never called
-  }
-
-  pause_at(from)
-  var woken = await Speaker.wake(), cues = guide.cues(from)
-  projector.roll(from, after: speaker.lead_time)
-  while not cues.is_empty() {
-    if woken is not :timed_out {
-      Speaker.play(cues)
-      if await Speaker.wait_for_stop() is :silent { return }
-
-      // What's been cued would be late by as long as the sound stays stopped.
-      Speaker.hush()
-    }
-
-    woken = await Speaker.wake()
-    cues = guide.cues(projector.exact_time() + speaker.lead_time)
-  }
-}
-
-pub fn pause() { seek(projector.time) }
-
-pub fn seek(time: Int) {
-  play.stop()
-  play_guide.stop()
-  pause_at(time)
-}
-
-fn pause_at(time: Int) {
-  Speaker.hush()
-  projector.hold(time)
 }
 
 task run_film {
@@ -282,14 +190,9 @@ task run_film {
       :rehearsing => if projector.time >= @reel.length { loop_practice() }
       :recording => finish_take_if_over()
       :punching(punch) => finish_punch_if_over(punch)
-      :screening(_) => if projector.time >= @reel.length { stop_at_end() }
+      :screening(_) => if projector.time >= @reel.length { playback.stop_at_end() }
     }
   }
-}
-
-fn stop_at_end() {
-  play.stop()
-  projector.hold(@reel.length)
 }
 
 fn are_shells_still() -> Bool {
@@ -300,18 +203,18 @@ fn are_shells_still() -> Bool {
 fn finish_take_if_over() {
   if projector.time < @reel.length or not are_shells_still() { return }
   finish_take()
-  play(0)
+  playback.play(0)
 }
 
 fn finish_punch_if_over(punch: Punch) {
   if projector.time < punch.passage.end + stillness or not are_shells_still() { return }
   finish_punch(punch)
-  play(projector.time)
+  playback.play(projector.time)
 }
 
 fn finish_take() {
   screen(@scene, @tape, :player)
-  keep_take()
+  editing.keep_take()
 }
 
 fn finish_punch(take punch: Punch) {
@@ -320,44 +223,14 @@ fn finish_punch(take punch: Punch) {
   if punched.recorded.taps.is_empty() {
     toasts.show("That would have left no clops, so the punch-in was dropped.")
   } else {
-    revise(punched)
+    editing.revise(punched)
   }
 }
 
-fn keep_take() {
-  if @review is some(review) { progress.note_score(@scene, review.tally.score()) }
-  progress.keep_take(@scene, @tape)
-}
-
-pub fn slip_by(amount: Int) {
-  slipped = @tape.slipped_by(amount) else return
-  pause()
-  revise(slipped)
-}
-
-pub fn line_up() {
-  if @best_lineup is some(best) { slip_by(best.slip - @tape.slip) }
-}
-
-fn revise(edited: Tape) {
-  if not @can_edit { panic("only the player's own take offers edits") }
-
-  if edited == @tape { return }
-  @history.record(@tape)
-  @tape = edited
-  keep_take()
-}
-
-pub fn undo_edit() {
-  var restored = @tape
-  if not @history.undo(edit restored) { return }
-  @tape = restored
-  pause()
-  keep_take()
-}
+pub fn replace_tape(tape: Tape) { @tape = tape }
 
 // The latest taps go back with the film, so that the listener isn't interrupted.
-fn loop_practice() {
+pub fn loop_practice() {
   elapsed = projector.time
   @tape.recorded = Track(@track.taps.last_items(60).map(tap => tap - elapsed))
   projector.rewind(elapsed)
@@ -370,7 +243,7 @@ task mind_hiding {
     if Window.is_visible() { continue }
     match @phase {
       :rehearsing => {}
-      :screening(_) => pause()
+      :screening(_) => playback.pause()
       :punching(punch) if projector.exact_time() >= punch.passage.end => finish_punch(punch)
       :punching(punch) => punch_out(punch.passage)
       :recording if @reel.count_before(projector.time) == @reel.footfalls.size => finish_take()
