@@ -1,5 +1,6 @@
 // What the keys do, and the buttons that do the same.
 import widgets/shortcuts { KeyCaps }
+import ./phases
 import ./shells { clop_by_key }
 import ./studio
 import ./transport { play_or_pause }
@@ -37,9 +38,9 @@ pub fn press_key(event: KeyEvent) {
 
 fn run(command: Command) {
   match command {
-    :retake | :try_it => studio.retake()
-    :cut => studio.cut()
-    :leave => studio.rehearse()
+    :retake | :try_it => phases.retake()
+    :cut => phases.cut()
+    :leave => phases.rehearse()
     :toggle => play_or_pause()
   }
 }

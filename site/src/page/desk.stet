@@ -4,6 +4,7 @@ import ../film/gait { Gait }
 import ../film/scenes { Scene }
 import ../review/punch { Punch }
 import ./commands { CommandButton }
+import ./phases
 import ./progress
 import ./projector
 import ./shells { Shells }
@@ -42,7 +43,7 @@ view Rehearsal() {
       }
     </div>
     <p>{advice(studio.practice_gait)}</p>
-    <button class="link" on.click={studio.demonstrate()}>"Watch a professional"</button>
+    <button class="link" on.click={phases.demonstrate()}>"Watch a professional"</button>
   </section>
 }
 
@@ -63,14 +64,14 @@ view SceneRow(scene: Scene, is_suggested: Bool) {
       class="scene"
       class.primary={is_suggested}
       aria-label="Record {scene.title}"
-      on.click={studio.record(scene)}
+      on.click={phases.record(scene)}
     >
       <Icon name={icons.clapperboard}/>
       <span>{scene.title}</span>
       if progress.best_score(scene) is some(best) { <span class="best">"Best {best}%"</span> }
     </button>
     if progress.last_take(scene) is some(last) {
-      <button class="link last-take" on.click={studio.open_take(scene, last, :player)}>
+      <button class="link last-take" on.click={phases.open_take(scene, last, :player)}>
         "Last take"
       </button>
     }

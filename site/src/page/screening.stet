@@ -6,6 +6,7 @@ import ../review/remarks { evidence, verdict }
 import ./commands { CommandButton }
 import ./cutting { CuttingBench }
 import ./editing
+import ./phases
 import ./playback
 import ./projector
 import ./sharing { CopyLink }
@@ -49,7 +50,7 @@ view Verdict(artist: Artist, review: Review) {
       if artist == :player {
         <CommandButton command={:retake} class="primary"/>
         if studio.scene.next() is some(next) {
-          <button on.click={studio.record(next)}>"Next scene"</button>
+          <button on.click={phases.record(next)}>"Next scene"</button>
         }
         <CopyLink/>
       } else {
@@ -83,7 +84,7 @@ view NoteRow(note: Note, lag: Int, is_current: Bool) {
       <button
         class="punch"
         aria-label="Punch in on {note.passage.label()} at {timecode(note.passage.start)}"
-        on.click={studio.punch_in(note.passage)}
+        on.click={phases.punch_in(note.passage)}
       >
         "Punch in"
       </button>

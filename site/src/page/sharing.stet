@@ -5,6 +5,7 @@ import router
 import widgets/toasts
 import ../review/link { read_take }
 import ../review/tape { Tape }
+import ./phases
 import ./studio
 
 pub view CopyLink() {
@@ -49,7 +50,7 @@ pub fn open_link() {
     // A take that's showing carries on, as it should through the link to the menagerie.
     is_showing = studio.phase == :screening(:friend) and studio.current_take == sent
     if not is_showing {
-      studio.open_take(sent.scene, Tape { recorded: sent.track }, :friend)
+      phases.open_take(sent.scene, Tape { recorded: sent.track }, :friend)
     }
 
     await until not studio.is_screening

@@ -1,13 +1,13 @@
 // The two coconut shells. They're one big button, so that any finger anywhere on it makes a clop.
 import widgets/shortcuts { KeyCaps }
-import ./studio
+import ./recording
 
 // The shells take turns, whichever key is pressed.
 var presses = 0
 
 fn strike(stamp: F64) {
   @presses += 1
-  studio.clop(stamp)
+  recording.clop(stamp)
 }
 
 pub view Shells() {
@@ -18,7 +18,7 @@ pub view Shells() {
     autofocus
     on.pointerdown={if event.button == 0 { strike(event.time_stamp) }}
     // A phone doesn't allow sound until the first finger has lifted.
-    on.pointerup={studio.wake_speaker()}
+    on.pointerup={recording.wake_speaker()}
     on.keydown={if event.key is " " | "Enter" { clop_by_key(event) }}
   >
     <svg viewBox="0 0 300 104" aria-hidden="true">
