@@ -2,7 +2,7 @@
 import icons { Icon }
 import ../review/director { Note, Review }
 import ../review/matching { tolerance }
-import ../review/remarks { evidence, verdict }
+import ../review/remarks { verdict }
 import ./commands { CommandButton }
 import ./cutting { CuttingBench }
 import ./editing
@@ -24,7 +24,7 @@ pub view Screening(artist: Artist, review: Review) {
       <h2>"The director's notes"</h2>
       <ol>
         for note in review.notes key note.passage.start {
-          <NoteRow note={note} lag={review.lag} is_current={@current_start == note.passage.start}/>
+          <NoteRow note={note} is_current={@current_start == note.passage.start}/>
         }
       </ol>
     </section>
@@ -40,11 +40,11 @@ view Verdict(artist: Artist, review: Review) {
       <strong id="score">"{@score}%"</strong>
       <div>
         <q id="verdict">{verdict(@score)}</q>
-        <p id="totals">{evidence(review.tally, lag: review.lag)}</p>
+        <p id="totals">{review.totals}</p>
       </div>
     </div>
-    if editing.can_edit and studio.best_lineup?.advice(studio.tape.slip, @score) is some(advice) {
-      <p id="advice"><Icon name={icons.megaphone}/>{advice}</p>
+    if editing.can_edit and review.advice is some(advice) {
+      <p id="advice"><Icon name={icons.megaphone}/>{advice.words()}</p>
     }
     <div class="row">
       if artist == :player {
@@ -64,7 +64,7 @@ view Verdict(artist: Artist, review: Review) {
   </section>
 }
 
-view NoteRow(note: Note, lag: Int, is_current: Bool) {
+view NoteRow(note: Note, is_current: Bool) {
   <li>
     <button
       class="plain note"
@@ -76,7 +76,7 @@ view NoteRow(note: Note, lag: Int, is_current: Bool) {
       <span>
         <b class="words">{note.words}</b>
         <small class="facts">
-          "{timecode(note.passage.start)} · {note.passage.label()} · {evidence(note.tally, lag: lag)}"
+          "{timecode(note.passage.start)} · {note.passage.label()} · {note.figures}"
         </small>
       </span>
     </button>

@@ -47,12 +47,6 @@ pub live current_take = Take { scene: @scene, track: @track }
 pub live reel = if @is_rehearsing { practice_reel(@practice_gait) } else { @scene.reel() }
 pub live sync = compare(@track.taps, @reel.footfall_times())
 
-pub live review = if @is_screening {
-  some(director.review(@reel, @track, lag: @lag))
-} else {
-  none
-}
-
 // This follows the recorded taps and not the slip, so that it isn't worked out again for each slip.
 live recorded = @tape.recorded
 
@@ -63,7 +57,9 @@ pub live best_lineup = if @is_screening {
 }
 
 // A friend's take shows no advice, but its notes agree with the advice that it earns.
-live lag = @best_lineup?.lag(@tape.slip, @sync.tally().score()) else 0
+pub live review = @best_lineup.map(best => {
+  director.review(@reel, @track, best.advice(@tape.slip, @sync.tally().score()))
+})
 
 pub live heard = if @phase is :punching(punch) { punch.heard() } else { @track }
 live latest_tap: Int? = @heard.taps.get(@heard.count_by(projector.time) - 1)

@@ -3,19 +3,20 @@ import ../film/reel { Passage, Reel }
 import ../listener/listener { imagine_at }
 import ../listener/species { Species }
 import ../track { Track }
+import ./advice { Advice, is_misleading }
 import ./matching { tolerance }
-import ./remarks { Remark, reworded }
+import ./remarks { Remark, evidence, reworded }
 import ./sync { Sync, compare }
 import ./tally { Tally }
 
 // An average offset beyond this many milliseconds is worth a note.
 const noticeable_drift = 40
 
-pub data Note { passage: Passage, tally: Tally, remark: Remark, words: Text }
-pub data Review { tally: Tally, notes: List<Note>, lag: Int }
+pub data Note { passage: Passage, tally: Tally, remark: Remark, words: Text, figures: Text }
+pub data Review { tally: Tally, totals: Text, notes: List<Note>, advice: Advice? }
 
-// `lag` is how late the advice says that the take is. It's negative for early, and 0 for no advice.
-pub fn review(reel: Reel, track: Track, lag: Int = 0) -> Review {
+// The notes and the figures are made to agree with the advice that the take has earned, if any.
+pub fn review(reel: Reel, track: Track, advice: Advice?) -> Review {
   // The take is tallied from its own taps and its reel's footfalls. Each tap is a hit or a stray.
   claim result.tally.offsets == compare(track.taps, reel.footfall_times()).offsets
   claim result.tally == compare(track.taps, reel.footfall_times()).tally()
@@ -34,8 +35,8 @@ pub fn review(reel: Reel, track: Track, lag: Int = 0) -> Review {
   }
 
   // A late take is never told that it's rushing, or an early one that it's dragging.
-  claim result.lag == lag
-  claim every note in result.notes { not contradicts(note.remark, lag) }
+  claim result.advice == advice
+  claim every note in result.notes { not contradicts(note.remark, advice) }
 
   sync = compare(track.taps, reel.footfall_times())
   var notes = List<Note>(), said = List<Text>()
@@ -50,16 +51,17 @@ pub fn review(reel: Reel, track: Track, lag: Int = 0) -> Review {
       if it.remark.is_praise() { is_flawless(it.tally) }
     }
 
-    note = note_on(reel, track, sync, index, lag)
+    note = note_on(reel, track, sync, index, advice)
     repeats = said.count(words => words == note.words)
     said.push(note.words)
     notes.push(Note { ..note, words: reworded(note.remark, note.words, repeats) })
   }
 
-  Review { tally: sync.tally(), notes, lag }
+  tally = sync.tally()
+  Review { tally, totals: evidence(tally, advice), notes, advice }
 }
 
-fn note_on(reel: Reel, track: Track, sync: Sync, index: Int, lag: Int) -> Note {
+fn note_on(reel: Reel, track: Track, sync: Sync, index: Int, advice: Advice?) -> Note {
   proved require 0 <= index < reel.passages.size
   proved require sync.offsets.size == reel.footfalls.size and sync.is_stray.size == track.taps.size
   claim result.passage == reel.passages[index]
@@ -67,7 +69,7 @@ fn note_on(reel: Reel, track: Track, sync: Sync, index: Int, lag: Int) -> Note {
     == sync.offsets[reel.count_before(result.passage.start)..reel.count_before(result.passage.end)]
   claim result.tally.strays == strays_in(reel, track, sync, index, index + 1, track.taps.size)
   claim if result.remark.is_praise() { is_flawless(result.tally) }
-  claim not contradicts(result.remark, lag)
+  claim not contradicts(result.remark, advice)
 
   passage = reel.passages[index]
   offsets = sync.offsets[reel.count_before(passage.start)..reel.count_before(passage.end)]
@@ -79,8 +81,8 @@ fn note_on(reel: Reel, track: Track, sync: Sync, index: Int, lag: Int) -> Note {
   }
 
   tally = Tally { offsets, strays }
-  remark = remark_on(passage, tally, oddity(imagined), lag)
-  Note { passage, tally, remark, words: remark.words(passage) }
+  remark = remark_on(passage, tally, oddity(imagined), advice)
+  Note { passage, tally, remark, words: remark.words(passage), figures: evidence(tally, advice) }
 }
 
 // A tap that's a little early belongs to the passage that it was meant for. One from before the
@@ -99,7 +101,7 @@ fn oddity(imagined: [Species]) -> Species? {
 }
 
 // The director only mentions the worst thing.
-fn remark_on(passage: Passage, tally: Tally, creature: Species?, lag: Int) -> Remark {
+fn remark_on(passage: Passage, tally: Tally, creature: Species?, advice: Advice?) -> Remark {
   footfalls = tally.offsets.size
   taps = tally.hits() + tally.strays
   if passage.gait == :halt {
@@ -114,7 +116,7 @@ fn remark_on(passage: Passage, tally: Tally, creature: Species?, lag: Int) -> Re
 
   drift = tally.drift() else panic("most of the footfalls were hit")
   if drift.abs() > noticeable_drift {
-    if tally.drift_given(lag) is none { return :out_of_step }
+    if is_misleading(drift, advice) { return :out_of_step }
     return if drift > 0 { :late } else { :early }
   }
 
@@ -129,8 +131,9 @@ pub fn Review.note_at(self, time: Int) -> Note? {
   )
 }
 
-spec fn contradicts(remark: Remark, lag: Int) -> Bool {
-  remark == :early and lag > 0 or remark == :late and lag < 0
+spec fn contradicts(remark: Remark, advice: Advice?) -> Bool {
+  advice is some(given)
+    and (remark == :early and given.lag > 0 or remark == :late and given.lag < 0)
 }
 
 spec fn is_flawless(tally: Tally) -> Bool {

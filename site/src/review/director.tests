@@ -1,8 +1,10 @@
 import ../film/scenes { Scene }
-import ./remarks { evidence, verdict }
+import ./remarks { verdict }
+
+fn unadvised(scene: Scene, track: Track) -> Review { review(scene.reel(), track, none) }
 
 fn remarks_on(scene: Scene, taps: [Int]) -> List<Remark> {
-  review(scene.reel(), Track(taps)).notes.map(note => note.remark)
+  unadvised(scene, Track(taps)).notes.map(note => note.remark)
 }
 
 fn perfect(scene: Scene) -> List<Int> { scene.reel().footfall_times() }
@@ -13,7 +15,7 @@ fn trot_remark(taps: [Int]) -> Remark { remarks_on(:stranger, taps)[1] }
 test "a perfect take gets only praise, and the listener imagines only healthy horses" {
   scene = Scene.all[each(0..Scene.all.size)]
   track = Track(perfect(scene))
-  expect review(scene.reel(), track).tally.score() == 100
+  expect unadvised(scene, track).tally.score() == 100
   expect remarks_on(scene, track.taps).all(remark => remark.is_praise())
   for tap in track.taps {
     expect imagine_at(track, tap)?.species().is_ordinary() == true
@@ -54,8 +56,9 @@ test "three quarters of a passage's footfalls are enough to be only ragged" {
 
 test "a passage with every footfall hit needs 80% to be praised" {
   passage = Passage { gait: :trot, cover: none, start: 0, end: 600 }
-  expect [48, 49].map(off => remark_on(passage, Tally { offsets: [off, -off], strays: 0 }, none, 0))
-    == [:good, :ragged]
+  expect [48, 49].map(
+    off => remark_on(passage, Tally { offsets: [off, -off], strays: 0 }, none, none)
+  ) == [:good, :ragged]
 }
 
 test "a strange creature is mentioned if it's there for half of a passage's taps" {
@@ -66,7 +69,7 @@ test "a strange creature is mentioned if it's there for half of a passage's taps
 
 test "a note stays up for its passage, and for at least 2.2 s" {
   // The rock hides the horse from 25,860 to 26,640.
-  reviewed = review(Scene.stranger.reel(), Track())
+  reviewed = unadvised(:stranger, Track())
   expect [1199, 25_859, 25_860, 28_059, 28_060].map(time => reviewed.note_at(time)?.passage.start)
     == [none, 20_400, 25_860, 25_860, 26_640]
 }
@@ -79,38 +82,39 @@ test "a clop during a halt is noted, but an early first step isn't" {
 }
 
 test "drumming as fast as possible hits everything, and scores little" {
-  tally = review(Scene.stranger.reel(), Track(List.filled_by(390, i => i * 80))).tally
+  tally = unadvised(:stranger, Track(List.filled_by(390, i => i * 80))).tally
   expect tally.hits() == tally.offsets.size and tally.score() < 25
 }
 
 test "a note gives its figures" {
-  expect evidence(Tally { offsets: [30, none, 38], strays: 1 })
+  expect evidence(Tally { offsets: [30, none, 38], strays: 1 }, none)
     == "2 of 3 footfalls, 1 stray clop, 34 ms late"
-  expect evidence(Tally { offsets: [-5], strays: 0 }) == "1 of 1 footfalls, 5 ms early"
-  expect evidence(Tally { offsets: [], strays: 0 }) == "not a clop"
+  expect evidence(Tally { offsets: [-5], strays: 0 }, none) == "1 of 1 footfalls, 5 ms early"
+  expect evidence(Tally { offsets: [], strays: 0 }, none) == "not a clop"
 }
 
 test "a figure is left out just if it points the other way from the take's lag" {
-  expect [-10, 0, 10].map(lag => evidence(Tally { offsets: [-5], strays: 0 }, lag: lag))
+  advised: List<Advice?> = [Advice { lag: -10, score: 100 }, none, Advice { lag: 10, score: 100 }]
+  expect advised.map(advice => evidence(Tally { offsets: [-5], strays: 0 }, advice))
     == ["1 of 1 footfalls, 5 ms early", "1 of 1 footfalls, 5 ms early", "1 of 1 footfalls"]
-  expect [-10, 0, 10].map(lag => evidence(Tally { offsets: [5], strays: 0 }, lag: lag))
+  expect advised.map(advice => evidence(Tally { offsets: [5], strays: 0 }, advice))
     == ["1 of 1 footfalls", "1 of 1 footfalls, 5 ms late", "1 of 1 footfalls, 5 ms late"]
 }
 
 test "the notes add up to the whole take" (times: List<u16>) {
-  reviewed = review(Scene.gulch.reel(), Track(times.map(time => Int(time))))
+  reviewed = unadvised(:gulch, Track(times.map(time => Int(time))))
   expect reviewed.notes.flat_map(note => note.tally.offsets) == reviewed.tally.offsets
   expect reviewed.notes.sum(note => note.tally.strays) == reviewed.tally.strays
   expect reviewed.tally.hits() + reviewed.tally.strays == times.size
 }
 
 test "the director doesn't use the same words twice running" {
-  words = review(Scene.stranger.reel(), Track()).notes.map(note => note.words)
+  words = unadvised(:stranger, Track()).notes.map(note => note.words)
   expect words[..2] == [
     "It's a silent picture, but not that silent.",
     "Again! It's a silent picture, but not that silent.",
   ]
-  praise = review(Scene.stranger.reel(), Track(perfect(:stranger))).notes.map(note => note.words)
+  praise = unadvised(:stranger, Track(perfect(:stranger))).notes.map(note => note.words)
   expect praise[1] == "Crisp! I can smell the saddle soap."
     and praise[3] == "Just like that. Don't change a thing."
 }

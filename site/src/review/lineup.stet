@@ -1,6 +1,7 @@
 // Finds the slip that suits a take best.
 import ../film/reel { Reel }
 import ../track { Track }
+import ./advice { Advice }
 import ./director { review }
 import ./sync { compare }
 import ./tape { Slip, Tape, most_slip, slip_step }
@@ -38,24 +39,18 @@ fn Lineup.or_better(self, slip: Slip, recorded: Track, reel: Reel) -> Lineup {
   if score > @score { Lineup { slip, score } } else { self }
 }
 
-// How late a track is that has this slip and this score now, if that's worth the director's advice.
-// It's negative for early.
-pub fn Lineup.lag(self, slip: Slip, score: Int) -> Int? {
-  claim result == if @score >= score + 10 { some(slip - @slip) } else { none }
-
-  if @score - score < worthwhile_gain { none } else { slip - @slip }
-}
-
-pub fn Lineup.advice(self, slip: Slip, score: Int) -> Text? {
+// The advice for a track that has this slip and this score now, if lining it up is worth a mention.
+pub fn Lineup.advice(self, slip: Slip, score: Int) -> Advice? {
   claim (result is not none) == (@score >= score + 10)
+  claim if result is some(advice) { advice.lag == slip - @slip and advice.score == @score }
 
-  lag = try @lag(slip, score)
-  "Your track is {lag.abs()} ms {if lag > 0 { "late" } else { "early" }}. Lined up, it would score {@score}%."
+  if @score - score < worthwhile_gain { return none }
+  Advice { lag: slip - @slip, score: @score }
 }
 
 // This leaves out the director's notes, which take most of a review's time.
 fn score_with(slip: Slip, recorded: Track, reel: Reel) -> Int {
-  claim if review(reel, Tape { recorded, slip }.track(reel.length)) returns reviewed {
+  claim if review(reel, Tape { recorded, slip }.track(reel.length), none) returns reviewed {
     if reviewed.tally.score() returns score { result == score }
   }
 

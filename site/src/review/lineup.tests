@@ -25,6 +25,7 @@ test "a stray that slips off the film doesn't count against that slip" {
 test "the advice is for a gain of ten points or more, and is about the track as it's slipped now" {
   best = Lineup { slip: -200, score: 60 }
   expect best.advice(0, 51) is none
-  expect best.advice(0, 50) == "Your track is 200 ms late. Lined up, it would score 60%."
-  expect best.advice(-290, 50) == "Your track is 90 ms early. Lined up, it would score 60%."
+  expect best.advice(0, 50)?.words() == "Your track is 200 ms late. Lined up, it would score 60%."
+  expect best.advice(-290, 50)?.words()
+    == "Your track is 90 ms early. Lined up, it would score 60%."
 }

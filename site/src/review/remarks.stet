@@ -2,6 +2,7 @@
 import ../film/gait { Gait }
 import ../film/reel { Passage }
 import ../listener/species { Species }
+import ./advice { Advice, is_misleading }
 import ./tally { Tally }
 
 pub type Remark =
@@ -78,7 +79,7 @@ table complaint(species: Species) -> Str {
 }
 
 // The figures behind a note, such as "11 of 12 footfalls, 2 strays, 34 ms late".
-pub fn evidence(tally: Tally, lag: Int = 0) -> Text {
+pub fn evidence(tally: Tally, advice: Advice?) -> Text {
   var parts = List<Text>()
   if not tally.offsets.is_empty() {
     parts.push("{tally.hits()} of {tally.offsets.size} footfalls")
@@ -88,7 +89,7 @@ pub fn evidence(tally: Tally, lag: Int = 0) -> Text {
     parts.push(tally.strays.with_noun("stray clop", "stray clops"))
   }
 
-  if tally.drift_given(lag) is some(drift) and drift != 0 {
+  if tally.drift() is some(drift) and drift != 0 and not is_misleading(drift, advice) {
     parts.push("{drift.abs()} ms {if drift > 0 { "late" } else { "early" }}")
   }
 

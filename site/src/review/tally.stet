@@ -17,13 +17,6 @@ pub fn Tally.drift(self) -> Int? {
   @offsets.sum(offset => offset else 0) / @hits()
 }
 
-// The drift, unless it points the other way from the whole take's lag. A clop that's very late is
-// taken for an early one at the next footfall, and a player who heeded that would get later still.
-pub fn Tally.drift_given(self, lag: Int) -> Int? {
-  drift = try @drift()
-  if lag > 0 and drift < 0 or lag < 0 and drift > 0 { none } else { drift }
-}
-
 // A percentage, rounded down. A stray tap costs as much as a missed footfall would, so that
 // drumming as fast as possible doesn't pay.
 pub fn Tally.score(self) -> Int {
