@@ -18,7 +18,7 @@ pub type Rhythm = even(gap: Int) | uneven(Cycle)
 pub fn find_rhythm(taps: [Int]) -> Rhythm? {
   claim if taps.size < 5 { result is none }
 
-  gaps = gaps_since_stop(taps.last_items(taps_needed))
+  gaps = latest_gaps(taps)
 
   // Cycles come first, since the quick part of a long cycle is even too.
   for beats in 2..=longest_cycle {
@@ -39,7 +39,7 @@ pub fn find_rhythm(taps: [Int]) -> Rhythm? {
 // Any figure that has come round three times. Unsteady fingers make these by chance in the midst of
 // a plainer rhythm, so it's only worth asking when there's none of those to hold on to.
 pub fn find_faint_rhythm(taps: [Int]) -> Rhythm? {
-  gaps = gaps_since_stop(taps.last_items(taps_needed))
+  gaps = latest_gaps(taps)
   for beats in 2..=longest_cycle {
     if find_cycle(gaps, beats, 3) is some(cycle) { return :uneven(cycle) }
   }
@@ -73,14 +73,12 @@ pub fn since_halt(taps: [Int]) -> [Int] {
   taps
 }
 
-// One of two horses can stop while the other's taps go on, so these may span a silence that wasn't
-// a halt to the listener.
-fn gaps_since_stop(taps: [Int]) -> List<Int> {
+// The gaps that a rhythm could be heard in. One of two horses can halt while the other goes on, so
+// its taps may have a halt among them, though the listener heard none.
+fn latest_gaps(taps: [Int]) -> List<Int> {
+  run = since_halt(taps.last_items(taps_needed))
   var gaps = List<Int>()
-  for i in 1..taps.size {
-    gap = taps[i] - taps[i - 1]
-    if gap > longest_gap { gaps.clear() } else { gaps.push(gap) }
-  }
+  for i in 1..run.size { gaps.push(run[i] - run[i - 1]) }
 
   gaps
 }
