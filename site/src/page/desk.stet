@@ -1,8 +1,8 @@
 // The shells, and the controls on either side of them.
 import icons { Icon }
 import ../film/gait { Gait }
+import ../film/reel { Passage }
 import ../film/scenes { Scene }
-import ../review/punch { Punch }
 import ./commands { CommandButton }
 import ./phases
 import ./progress
@@ -26,7 +26,7 @@ pub view Desk() {
         <SceneList/>
       }
       :recording => <Recording/>
-      :punching(punch) => <PunchIn punch={punch}/>
+      :punching(punch) => <PunchIn passage={punch.passage}/>
       :screening(_) => {}
     }
   </div>
@@ -79,40 +79,39 @@ view SceneRow(scene: Scene, is_suggested: Bool) {
 }
 
 view Recording() {
-  <section class="before">
+  <OnAir
+    title="Scene {studio.scene.number()}: {studio.scene.title}"
+    bar_label="The scene so far"
+    start={0}
+    end={studio.reel.length}
+  >
     <h2 class="on-air" role="status">
       if projector.time < 0 { "Stand by" } else { "Recording" }
     </h2>
     <p>"One clop for each footfall. When the horse goes out of sight, its hooves carry on."</p>
-  </section>
-  <section class="after">
-    <h2>"Scene {studio.scene.number()}: {studio.scene.title}"</h2>
-    <progress
-      aria-label="The scene so far"
-      max={studio.reel.length}
-      value={max(projector.time, 0)}
-    ></progress>
-    <div class="row">
-      <CommandButton command={:retake}/>
-      <CommandButton command={:cut}/>
-    </div>
-  </section>
+  </OnAir>
 }
 
-view PunchIn(punch: Punch) {
-  <section class="before">
+view PunchIn(passage: Passage) {
+  <OnAir
+    title="{studio.scene.title}: {passage.label()}"
+    bar_label="The passage so far"
+    start={passage.start}
+    end={passage.end}
+  >
     <h2 class="on-air">"Punching in"</h2>
     <p>
       "Join in whenever you like. Presses count while the lamp over the film is red, and replace the clops in the red box on the strip."
     </p>
-  </section>
+  </OnAir>
+}
+
+// The desk while the film is recorded from `start` to `end`. The children say what to do.
+view OnAir(title: Str, bar_label: Str, start: Int, end: Int, children: view()) {
+  <section class="before">children()</section>
   <section class="after">
-    <h2>"{studio.scene.title}: {punch.passage.label()}"</h2>
-    <progress
-      aria-label="The passage so far"
-      max={punch.passage.end - punch.passage.start}
-      value={max(projector.time - punch.passage.start, 0)}
-    ></progress>
+    <h2>{title}</h2>
+    <progress aria-label={bar_label} max={end - start} value={max(projector.time - start, 0)}></progress>
     <div class="row">
       <CommandButton command={:retake}/>
       <CommandButton command={:cut}/>
