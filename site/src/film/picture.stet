@@ -13,7 +13,7 @@ const hat = """
 
 pub view Picture(reel: Reel, time: Int) {
   live pan = camera.pan(reel, time)
-  live action_shown = reel.passage_at(time)?.label() else "Halt"
+  live action_shown = reel.caption_at(time)
 
   <svg
     viewBox="0 0 {camera.width} {camera.height}"

@@ -109,6 +109,13 @@ pub fn Reel.passage_at(self, time: Int) -> Passage? {
   @passages.first_where(passage => passage.start <= time < passage.end)
 }
 
+// What the film shows at this time. The horse stands before the first passage and after the last.
+pub fn Reel.caption_at(self, time: Int) -> Text { @passage_at(time)?.label() else Gait.halt.label }
+
+pub fn Reel.longest_caption(self) -> Text {
+  @passages.map(passage => passage.label()).max_by(it => it.size) else Gait.halt.label
+}
+
 // How far the horse has come. It's averaged over a moment, so that a change of gait isn't a jolt.
 pub fn Reel.distance(self, time: Int) -> F64 {
   nearby = [-240, -180, -120, -60, 0, 60, 120, 180, 240]

@@ -36,17 +36,15 @@ pub view Bubble(dream: Daydream?, time: Int) {
 pub fn caption(dream: Daydream?, time: Int) -> Text {
   imagined = dream else return "Nothing yet"
   if not motion.has_stopped(imagined.horse, time) { return imagined.caption() }
-  if imagined.species().is_ordinary() {
-    "A horse, standing still"
-  } else {
-    "{imagined.caption()}, standing still"
-  }
+  standing_still(if imagined.species().is_ordinary() { "A horse" } else { imagined.caption() })
 }
 
 pub fn longest_caption() -> Text {
   longest = Species.all.max_by(species => species.label.size) else panic("there are species")
-  "{longest.label}, standing still"
+  standing_still(longest.label)
 }
+
+fn standing_still(name: Str) -> Text { "{name}, standing still" }
 
 view Meadow(distance: F64) {
   <circle cx="700" cy="128" r="40" fill="#ffe9a3"/>

@@ -8,7 +8,7 @@ import ./projector
 import ./studio
 
 pub view Screens() {
-  live longest_label = studio.reel.passages.map(passage => passage.label()).max_by(it => it.size)
+  live longest_on_film = studio.reel.longest_caption()
 
   <div id="screens" class="screens">
     <figure>
@@ -20,8 +20,8 @@ pub view Screens() {
         <Cards/>
         if studio.phase is :punching(punch) { <Lamp punch={punch}/> }
       </div>
-      <Caption heading="On film" longest={@longest_label else "Halt"}>
-        <b id="on-film">{studio.reel.passage_at(projector.time)?.label() else "Halt"}</b>
+      <Caption heading="On film" longest={@longest_on_film}>
+        <b id="on-film">{studio.reel.caption_at(projector.time)}</b>
       </Caption>
     </figure>
     <figure>
