@@ -26,7 +26,9 @@ pub fn text_of(tab: BrowserTab, selector: Str) -> Text { tab.texts(css(selector)
 
 // How far a bar of progress has got, such as "1200 of 2400".
 pub fn bar(tab: BrowserTab, label: Str) -> Text {
-  ["value", "max"].map(name => tab.attribute(css("[aria-label='{label}']"), name) else "none").join(" of ")
+  ["value", "max"]
+    .map(name => tab.attribute(css("[aria-label='{label}']"), name) else "none")
+    .join(" of ")
 }
 
 // Goes round these gaps so many times, with a press after each.

@@ -111,7 +111,11 @@ view OnAir(title: Str, bar_label: Str, start: Int, end: Int, children: view()) {
   <section class="before">children()</section>
   <section class="after">
     <h2>{title}</h2>
-    <progress aria-label={bar_label} max={end - start} value={max(projector.time - start, 0)}></progress>
+    <progress
+      aria-label={bar_label}
+      max={end - start}
+      value={max(projector.time - start, 0)}
+    ></progress>
     <div class="row">
       <CommandButton command={:retake}/>
       <CommandButton command={:cut}/>

@@ -50,11 +50,7 @@ pub live sync = compare(@track.taps, @reel.footfall_times())
 // This follows the recorded taps and not the slip, so that it isn't worked out again for each slip.
 live recorded = @tape.recorded
 
-pub live best_lineup = if @is_screening {
-  some(lineup.line_up(@recorded, @reel))
-} else {
-  none
-}
+pub live best_lineup = if @is_screening { some(lineup.line_up(@recorded, @reel)) } else { none }
 
 // A friend's take shows no advice, but its notes agree with the advice that it earns.
 pub live review = @best_lineup.map(best => {

@@ -16,7 +16,11 @@ pub fn play_or_pause() {
 
 pub view Transport() {
   <div class="transport">
-    <button id="play" class.primary={studio.phase != :screening(:player)} on.click={play_or_pause()}>
+    <button
+      id="play"
+      class.primary={studio.phase != :screening(:player)}
+      on.click={play_or_pause()}
+    >
       if projector.is_rolling or playback.play.running {
         <Icon name={icons.pause}/>
         "Pause"

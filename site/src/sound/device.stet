@@ -42,8 +42,9 @@ pub fn Device.time(self) -> F64 { @context.current_time * second }
 // The clock can stall even while this is true.
 pub fn Device.says_running(self) -> Bool { @context.state == :running }
 
-// How far the sound is behind, if it has only `played` so much while the page's clock has `elapsed`.
-// The audio clock moves a buffer at a time, so the first buffer of the difference doesn't count.
+// How far the sound is behind, if it has only `played` so much while the page's clock has
+// `elapsed`. The audio clock moves a buffer at a time, so the first buffer of the difference
+// doesn't count.
 pub fn Device.lag(self, elapsed: F64, played: F64) -> F64 {
   buffer = if @context.supports("baseLatency") { @context.base_latency * second } else { 0.0 }
   elapsed - played - buffer
