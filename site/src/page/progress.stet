@@ -17,12 +17,24 @@ live stranger_take = storage.slot("take/stranger", KeptTake {}, shows_notice: fa
 live gulch_take = storage.slot("take/gulch", KeptTake {}, shows_notice: false)
 live express_take = storage.slot("take/express", KeptTake {}, shows_notice: false)
 
+// A function can't return a slot, so this stands in for one.
+data TakeSlot { kept: KeptTake, has_failed: Bool, set: later nonblocking fn(KeptTake) }
+
+fn take_slot(scene: Scene) -> TakeSlot {
+  match scene {
+    :stranger => stand_in(@stranger_take)
+    :gulch => stand_in(@gulch_take)
+    :express => stand_in(@express_take)
+  }
+}
+
+fn stand_in(slot: storage.slot<KeptTake>) -> TakeSlot {
+  TakeSlot { kept: slot.value, has_failed: slot.has_failed, set: kept => slot.set(kept) }
+}
+
 // A slot's own notice would come up over the shells in the middle of a take, and a toast waits.
 task mind_saving {
-  run while @saved.has_failed
-    or @stranger_take.has_failed
-    or @gulch_take.has_failed
-    or @express_take.has_failed
+  run while @saved.has_failed or Scene.all.any(scene => take_slot(scene).has_failed)
 
   toasts.show(
     "Your finds, scores and takes couldn't be saved on this device.",
@@ -46,22 +58,8 @@ pub fn note_score(scene: Scene, score: Int) {
   )
 }
 
-pub fn last_take(scene: Scene) -> Tape? {
-  stored = match scene {
-    :stranger => @stranger_take.value
-    :gulch => @gulch_take.value
-    :express => @express_take.value
-  }
-
-  stored.tape(scene.reel().length)
-}
+pub fn last_take(scene: Scene) -> Tape? { take_slot(scene).kept.tape(scene.reel().length) }
 
 pub fn keep_take(scene: Scene, tape: Tape) {
-  if tape.recorded.taps.is_empty() { return }
-  stored = KeptTake(tape)
-  match scene {
-    :stranger => @stranger_take.set(stored)
-    :gulch => @gulch_take.set(stored)
-    :express => @express_take.set(stored)
-  }
+  if not tape.recorded.taps.is_empty() { take_slot(scene).set(KeptTake(tape)) }
 }
