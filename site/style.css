@@ -28,7 +28,8 @@ main {
 .masthead h1 i { color: var(--foreground); font-size: 0.65em; font-weight: 400 }
 .masthead p { margin: 0; color: var(--muted-foreground); font: italic 1.1rem var(--font-heading) }
 
-/* In a corner of the window, a notice could be scrolled over the shells. So it keeps to the screens. */
+/* In a corner of the window, a notice could be scrolled over the shells. So it keeps to the screens.
+   The list of toasts sets its own position and max-height inline, which only !important can override. */
 #screens { anchor-name: --screens }
 main:has(#shells) .toasts {
   --toasts-inset: anchor(--screens top) auto auto anchor(--screens left);

@@ -52,10 +52,17 @@ figcaption b { color: var(--foreground); font: 700 1.15rem/1.2 var(--font-headin
   figure + figure small { display: none }
 }
 
-/* The pictures get the height that's left by the captions, the strip and the shells. */
+/* The pictures get the height that's left by the captions, the strip, the shells and the gaps between.
+   Those were measured at their tallest, and test/layout.mjs checks that it all still fits.
+
+   Side by side, they take up to 215px, or just under 13.5rem. A picture is 840 by 525, so its width
+   is 1.6 times the height that's left. */
 @media (max-height: 520px) {
   .screen { max-width: calc((100svh - 13.5rem) * 1.6) }
 }
+
+/* Stacked, there's a second row of captions and the shells may be taller, so they take up to 271px, or
+   just under 17rem. Each picture gets half of what's left, which makes its width 0.8 times that. */
 @media (max-width: 640px) and (orientation: portrait) {
   .screens { grid-template-columns: 100%; gap: 0.3rem }
   .screen { max-width: min(38svh, (100svh - 17rem) * 0.8) }
