@@ -53,6 +53,11 @@ function connect(browser) {
   })
 }
 
+// An expression that clicks the first button or link with these words in its label, and is then true.
+export const clicking = label => `[...document.querySelectorAll("button, a")]
+  .find(control => (control.ariaLabel ?? control.innerText).includes(${JSON.stringify(label)}))
+  .click(), true`
+
 // `prelude` is JavaScript to run in the tab before the page's own.
 async function openTab(sendToBrowser, url, prelude = "") {
   const { targetId } = await sendToBrowser("Target.createTarget", { url: "about:blank" })
@@ -85,5 +90,8 @@ async function openTab(sendToBrowser, url, prelude = "") {
       }
       throw new Error(`This never came true: ${expression}`)
     },
+
+    // Waits until the control is there.
+    click(label) { return this.until(clicking(label)) },
   }
 }

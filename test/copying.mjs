@@ -2,30 +2,18 @@
 // Tries "Copy link" in a browser that won't copy, which a page test can't be given.
 import assert from "node:assert/strict"
 import { withChromium } from "./chromium.mjs"
-import { recordSounds } from "./recording.mjs"
+import { linkTo, longestTake, walk } from "./fixtures.mjs"
+import { followFilm, pressesAt, recordSounds } from "./recording.mjs"
 
 const refuseToCopy = `navigator.clipboard.writeText = () => Promise.reject(new DOMException("No.", "NotAllowedError"))`
 const removeClipboard = "delete Navigator.prototype.clipboard; document.execCommand = () => false"
 
-const click = (tab, label) => tab.until(`[...document.querySelectorAll("button, a")]
-  .find(control => control.innerText.includes("${label}")).click(), true`)
-
 async function theShownLinkPlaysTheTake(open) {
-  const walk = Array.from({ length: 20 }, (_, i) => 1200 + 450 * i)
   let link
   await recordSounds(open, "/", async page => {
     await page.run(refuseToCopy)
     await page.click("Record The Stranger")
-    let now = -3000
-    for (const tap of walk) {
-      // The microphone's clock moves 4 ms at a time, so a press may reach the page 2 ms late.
-      const age = tap % 4
-      await page.wait(tap + age - now, 252)
-      now = tap + age
-      await page.setEventAge(age)
-      await page.press("f")
-    }
-
+    await followFilm(page, -3000, pressesAt(page, walk), 252)
     await page.wait(23_000, 252)
     await page.click("Copy link")
     await page.wait(10_000, 252)
@@ -43,12 +31,11 @@ async function theShownLinkPlaysTheTake(open) {
 }
 
 async function theLongestLinkIsSelectedEachTime(open) {
-  const taps = Array.from({ length: 4000 }, (_, i) => Math.floor(i * 9.39))
-  const tab = await open("/", `${removeClipboard}; localStorage.clear(); localStorage["take/gulch"] = '{"taps":[${taps}]}'`)
-  await click(tab, "Last take")
-  const link = `${await tab.run("location.origin")}/?taps=${taps.join("-")}&scene=gulch`
+  const tab = await open("/", `${removeClipboard}; localStorage.clear(); localStorage["take/gulch"] = '{"taps":[${longestTake}]}'`)
+  await tab.click("Last take")
+  const link = await tab.run("location.origin") + linkTo(longestTake, "gulch")
   for (let asked = 0; asked < 2; asked++) {
-    await click(tab, "Copy link")
+    await tab.click("Copy link")
     assert.equal(await tab.until("document.activeElement == uncopied && getSelection().toString()"), link)
     await tab.run("uncopied.setSelectionRange(0, 0)")
   }
@@ -60,25 +47,25 @@ async function theLongestLinkIsSelectedEachTime(open) {
 async function theLinkGoesOnLeaving(open, way) {
   const tab = await open("/?taps=1200&scene=stranger", `${refuseToCopy}; localStorage["take/stranger"] = '{"taps":[1200]}'`)
   const press = key => tab.send("Input.dispatchKeyEvent", { type: "keyDown", key })
-  for (const label of ["of 12 found", "Rehearse", "Last take", "Copy link"]) await click(tab, label)
+  for (const label of ["of 12 found", "Rehearse", "Last take", "Copy link"]) await tab.click(label)
   await tab.until("document.activeElement == uncopied")
 
   if (way == "Back") await tab.run("history.back()")
   else if (way == "r" || way == "Escape") await press(way)
-  else await click(tab, way)
+  else await tab.click(way)
   await tab.until(`document.activeElement.id == "${way == "Back" ? "play" : "shells"}" && !window.uncopied`)
 
   await press("Escape")
-  await click(tab, "Last take")
+  await tab.click("Last take")
   await tab.until(`document.body.innerText.includes("Your take") && !window.uncopied`)
   await tab.close()
 }
 
 async function theShownLinkFollowsAnEdit(open) {
   const tab = await open("/", `${refuseToCopy}; localStorage["take/stranger"] = '{"taps":[1200]}'`)
-  for (const label of ["Last take", "Copy link"]) await click(tab, label)
+  for (const label of ["Last take", "Copy link"]) await tab.click(label)
   await tab.until(`uncopied.value.endsWith("/?taps=1200&scene=stranger")`)
-  await click(tab, "Later")
+  await tab.click("Later")
   await tab.until(`uncopied.value.endsWith("/?taps=1210&scene=stranger")`)
   await tab.close()
 }
@@ -87,7 +74,7 @@ async function theShownLinkFollowsAnEdit(open) {
 async function aLateRefusalShowsNothing(open) {
   const tab = await open("/", `localStorage["take/stranger"] = '{"taps":[1200]}'
     navigator.clipboard.writeText = () => new Promise((_, reject) => window.refuse = reject)`)
-  for (const label of ["Last take", "Copy link", "Rehearse", "Last take"]) await click(tab, label)
+  for (const label of ["Last take", "Copy link", "Rehearse", "Last take"]) await tab.click(label)
   const before = await tab.until("window.play && document.body.innerText")
   await tab.run(`refuse(new DOMException("No.", "NotAllowedError")), new Promise(done => setTimeout(done, 500))`)
   assert.equal(await tab.run("document.body.innerText"), before)

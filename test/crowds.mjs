@@ -2,12 +2,11 @@
 // Listens to the built site while clops land together, or close together.
 import assert from "node:assert/strict"
 import { withChromium } from "./chromium.mjs"
-import { recordSounds } from "./recording.mjs"
+import { lead, linkTo, listOf, picker, reports } from "./fixtures.mjs"
+import { followFilm, pressesAt, recordSounds } from "./recording.mjs"
 
 // This was measured from two clops together at full volume.
 const twoClops = 0.246
-
-const listOf = (length, item) => Array.from({ length }, (_, i) => item(i))
 
 function assertNoBlast(sounds, story) {
   for (const { film, peak, loudness } of sounds) {
@@ -16,7 +15,7 @@ function assertNoBlast(sounds, story) {
   }
 }
 
-const playLink = (open, taps, check) => recordSounds(open, `/?taps=${taps.join("-")}&scene=stranger`, async page => {
+const playLink = (open, taps, check) => recordSounds(open, linkTo(taps), async page => {
   await check?.(page)
   await page.click("Play")
   await page.wait(Math.ceil(taps.at(-1) / 4) * 4 + 500, 252)
@@ -59,11 +58,6 @@ function drawTimes(pick, start, gaps) {
   return times
 }
 
-function picker(seed) {
-  let drawn = seed * 7919
-  return choices => choices[(drawn = drawn * 48_271 % 2_147_483_647) % choices.length]
-}
-
 async function noLinkBlasts(open, seed) {
   const taps = drawTimes(picker(seed), 200, [1, 4, 7, 19, 20, 21, 25, 200])
   const sounds = await playLink(open, taps)
@@ -83,15 +77,11 @@ async function noPressesBlast(open, seed) {
       await page.click("Punch in on Trot at 0:10")
     }
 
-    // A punch-in's film starts at 7200, after a lead of 60.
-    let now = 7140
-    for (const [i, time] of presses.entries()) {
-      await page.wait(time - now)
-      now = time
-      await page.press("f")
-      if (setting == "stop" && i == 0) await page.stopSound(pick(["suspended", "interrupted", "running"]))
-    }
-
+    // A punch-in's film starts at 7200. In a rehearsal, the presses come just as long from now.
+    const shift = setting == "punch-in" ? 0 : await page.filmPosition() - (7200 - lead)
+    const [first, ...others] = pressesAt(page, presses.map(time => time + shift))
+    const stop = setting == "stop" ? [[first[0], () => page.stopSound(pick(reports))]] : []
+    await followFilm(page, 7200 - lead + shift, [first, ...stop, ...others])
     if (setting == "stop") await page.startSound()
     await page.wait(1200)
   }, { "take/stranger": { taps } })

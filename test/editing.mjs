@@ -2,10 +2,9 @@
 // Listens to the built site while a take is slipped, and while it's punched in on.
 import assert from "node:assert/strict"
 import { withChromium } from "./chromium.mjs"
-import { recordSounds } from "./recording.mjs"
+import { every, lead, longestTake, picker, reports, walk } from "./fixtures.mjs"
+import { followFilm, pressesAt, recordSounds } from "./recording.mjs"
 
-const every = (gap, from, to) => Array.from({ length: (to - from) / gap + 1 }, (_, i) => from + gap * i)
-const walk = every(450, 1200, 9750)
 const canter = every(780, 20_400, 28_980).flatMap(stride => [stride, stride + 190, stride + 380])
 const perfect = [...walk, ...every(300, 10_200, 20_100), ...canter]
 const inOrder = times => times.toSorted((a, b) => a - b)
@@ -13,9 +12,6 @@ const inOrder = times => times.toSorted((a, b) => a - b)
 // This has no clops behind the barn, and a stray on each side of each end of the barn's stretch.
 const fluffed = inOrder([...perfect.filter(tap => tap < 15_000 || tap > 17_100), 14_879, 14_880, 17_279, 17_280])
 const guide = [...every(300, 12_000, 14_700), 14_879]
-
-// The film starts this long after it's asked to.
-const lead = 60
 
 const listenTo = (open, taps, steps) => recordSounds(open, "/", async page => {
   await page.click("Last take")
@@ -25,13 +21,7 @@ const listenTo = (open, taps, steps) => recordSounds(open, "/", async page => {
 // Punches in behind the barn, and takes each step when the film gets to its time.
 async function punchIn(page, steps) {
   await page.click("Punch in on Trot behind the barn")
-  let now = 12_000 - lead
-  for (const [time, step] of steps.toSorted(([a], [b]) => a - b)) {
-    await page.wait(time - now)
-    now = time
-    assert.equal(await page.filmPosition(), now, "The film doesn't stop or jump.")
-    await step?.()
-  }
+  await followFilm(page, 12_000 - lead, steps)
 }
 
 async function aSlipPausesTheSound(open) {
@@ -51,7 +41,7 @@ async function aSlipPausesTheSound(open) {
 async function onlyTheEarlierClopsAndThePressesSound(open) {
   const presses = [16_000, 17_600]
   const sounds = await listenTo(open, fluffed, page =>
-    punchIn(page, [...presses.map(time => [time, () => page.press("f")]), [19_580]]))
+    punchIn(page, [...pressesAt(page, presses), [19_580]]))
   assert.deepEqual(sounds.map(sound => sound.film), [...guide, ...presses])
 }
 
@@ -60,7 +50,7 @@ async function aCallDoesNotSpoilAPunchIn(open, reported) {
     await punchIn(page, [
       [13_000, () => page.stopSound(reported)],
       [14_000, page.startSound],
-      ...every(300, 14_700, 17_400).map(time => [time, () => page.press("f")]),
+      ...pressesAt(page, every(300, 14_700, 17_400)),
       [19_380],
     ])
     await page.wait(20)
@@ -80,11 +70,10 @@ async function aCallDoesNotSpoilAPunchIn(open, reported) {
 
 // Each session has two stops of any kind and length, at any point in a clop or between two.
 async function anyStopsSkipTheOldClops(open, seed) {
-  let drawn = seed * 7919
-  const pick = choices => choices[(drawn = drawn * 48_271 % 2_147_483_647) % choices.length]
+  const pick = picker(seed)
   let end = 12_000
   const stops = [0, 1].map(() => {
-    const reported = pick(["suspended", "interrupted", "running"])
+    const reported = pick(reports)
     const start = end + pick([20, 100, 220, 340, 500])
     end = start + pick(reported == "running" ? [100, 400, 1200] : [20, 40, 400, 1200])
     return { reported, start, end }
@@ -127,17 +116,15 @@ async function aCutSilencesTheOldClops(open) {
 
 // This is on Chromium's own clocks, with as many clops as a link can hold.
 async function theLongestTakeCanBeEdited(open) {
-  const taps = Array.from({ length: 4000 }, (_, i) => Math.floor(i * 9.39))
+  const taps = longestTake
   const tab = await open("/", `localStorage.clear(); localStorage["take/gulch"] = '{"taps":[${taps}]}'`)
-  const click = label => tab.until(`[...document.querySelectorAll("button")]
-    .find(button => (button.ariaLabel ?? button.innerText).includes("${label}")).click(), true`)
   const kept = () => tab.run(`JSON.parse(localStorage["take/gulch"])`)
 
-  for (const label of ["Last take", "Later", "Line it up", "Later", "Punch in on Halt at 0:06"]) await click(label)
+  for (const label of ["Last take", "Later", "Line it up", "Later", "Punch in on Halt at 0:06"]) await tab.click(label)
   await tab.until(`!!window.lamp`)
   await tab.until(`!!window.score`)
   assert.deepEqual(await kept(), { taps: taps.filter(tap => tap + 10 < 5880 || tap + 10 >= 7880), slip: 10 })
-  for (let steps = 0; steps < 4; steps++) await click("Undo")
+  for (let steps = 0; steps < 4; steps++) await tab.click("Undo")
   assert.deepEqual(await kept(), { taps, slip: 0 })
   await tab.close()
 }
@@ -145,7 +132,7 @@ async function theLongestTakeCanBeEdited(open) {
 await withChromium(async open => {
   await aSlipPausesTheSound(open)
   await onlyTheEarlierClopsAndThePressesSound(open)
-  for (const reported of ["suspended", "interrupted", "running"]) await aCallDoesNotSpoilAPunchIn(open, reported)
+  for (const reported of reports) await aCallDoesNotSpoilAPunchIn(open, reported)
   for (let seed = 1; seed <= 12; seed++) await anyStopsSkipTheOldClops(open, seed)
   await soundThatWakesLateJoinsInStep(open, 500, 12_000)
   await soundThatWakesLateJoinsInStep(open, 1700, 12_900)

@@ -2,13 +2,8 @@
 // Listens to the built site while the device stops and starts its sound.
 import assert from "node:assert/strict"
 import { withChromium } from "./chromium.mjs"
-import { recordSounds } from "./recording.mjs"
-
-const linkTo = taps => `/?taps=${taps.join("-")}&scene=stranger`
-const walk = Array.from({ length: 20 }, (_, i) => 1200 + 450 * i)
-
-// The film starts this long after Play.
-const lead = 60
+import { lead, linkTo, listOf, picker, reports, walk } from "./fixtures.mjs"
+import { followFilm, pressesAt, recordSounds } from "./recording.mjs"
 
 async function aCallPausesAScreening(open) {
   const sounds = await recordSounds(open, linkTo(walk), async page => {
@@ -32,22 +27,11 @@ async function aCallPausesAScreening(open) {
 async function aCallDoesNotStopARecording(open) {
   const sounds = await recordSounds(open, "/", async page => {
     await page.click("Record The Stranger")
-    const steps = [
-      ...walk.map(tap => [tap, () => page.press("f")]),
+    await followFilm(page, -3000, [
+      ...pressesAt(page, walk),
       [3100, () => page.stopSound("suspended")],
       [5100, page.startSound],
-    ]
-    let now = -3000
-    for (const [time, step] of steps.sort(([a], [b]) => a - b)) {
-      // The microphone's clock moves 4 ms at a time, so a press may reach the page 2 ms late.
-      const age = time % 4
-      await page.wait(time + age - now, 252)
-      now = time + age
-      assert.equal(await page.filmPosition(), now, "The film doesn't stop.")
-      await page.setEventAge(age)
-      await step()
-    }
-
+    ], 252)
     await page.wait(33_000, 252)
     assert.equal(await page.textOf("#score"), "22%")
     assert.equal(await page.textOf("#totals"), "20 of 90 footfalls")
@@ -55,14 +39,10 @@ async function aCallDoesNotStopARecording(open) {
   assert.deepEqual(sounds.filter(sound => sound.time > 34_760).map(sound => sound.film), walk)
 }
 
-// The ways that a browser reports a stop. With "running", the audio clock just stalls.
-const reports = ["suspended", "interrupted", "running"]
-
 // Each session has four stops of any kind and length, at any point in a clop or between two.
 async function anyStopsLeaveTheClopsInStep(open, seed) {
-  let drawn = seed * 7919
-  const pick = choices => choices[(drawn = drawn * 48_271 % 2_147_483_647) % choices.length]
-  const taps = Array.from({ length: 100 }, (_, i) => 7 + 230 * i)
+  const pick = picker(seed)
+  const taps = listOf(100, i => 7 + 230 * i)
 
   // The stretches of film that had sound.
   const audible = []

@@ -3,6 +3,7 @@
 // timed by its event's stamp, and what playback hands to Chromium's own audio clock.
 import assert from "node:assert/strict"
 import { withChromium } from "./chromium.mjs"
+import { linkTo, longestTake } from "./fixtures.mjs"
 
 const taps = [1203, 1237, 1237, 9001, 31700]
 
@@ -74,8 +75,7 @@ await withChromium(async open => {
   await frozen.close()
 
   // The longest take that a link can hold is reviewed, and every tap in it is cued.
-  const most = Array.from({ length: 4000 }, (_, i) => Math.floor(i * 9.39))
-  const longest = await open(`/?scene=gulch&taps=${most.join("-")}`)
+  const longest = await open(linkTo(longestTake, "gulch"))
   const totals = await longest.until(`document.querySelector("#totals")?.textContent`)
   assert.match(totals, /^88 of 88 footfalls, 3,912 stray clops/)
   await longest.run(`{
@@ -84,5 +84,5 @@ await withChromium(async open => {
     document.querySelector(".transport button").click()
   }`)
   const cued = await longest.until("cued.length > 0 && cued")
-  assert.deepEqual(cued.map(when => Math.round((when - cued[0]) * 1000)), most)
+  assert.deepEqual(cued.map(when => Math.round((when - cued[0]) * 1000)), longestTake)
 })

@@ -2,10 +2,8 @@
 // Listens to the built site while the shells are struck and the sound is stopped, or the page is busy.
 import assert from "node:assert/strict"
 import { withChromium } from "./chromium.mjs"
+import { every, picker, reports } from "./fixtures.mjs"
 import { recordSounds } from "./recording.mjs"
-
-// The ways that a browser reports a stop. With "running", the audio clock just stalls.
-const reports = ["suspended", "interrupted", "running"]
 
 async function pressesInACallAreRecordedButNotHeard(open, reported, isRecording) {
   const sounds = await recordSounds(open, "/", async page => {
@@ -26,7 +24,7 @@ async function pressesInACallAreRecordedButNotHeard(open, reported, isRecording)
     if (!isRecording) return
     await page.wait(24_400, 252)
     const { taps } = JSON.parse(await page.run(`localStorage["take/stranger"]`))
-    assert.deepEqual(taps, [...Array.from({ length: 11 }, (_, i) => 1200 + 440 * i), 7040])
+    assert.deepEqual(taps, [...every(440, 1200, 5600), 7040])
   })
   assert.deepEqual(sounds.map(sound => sound.time), [4200, 10_040], `Just two clops are heard, when ${reported}.`)
 }
@@ -41,8 +39,7 @@ const waysToClop = [[], ["Record The Stranger"], ["Last take", "Punch in on Walk
 // The sound takes any time to wake, and stops in any way, before a press, between two or in the
 // middle of a clop. Any press may have been kept waiting by a busy page.
 async function aPressIsHeardPromptlyOrNotAtAll(open, seed) {
-  let drawn = seed * 7919
-  const pick = choices => choices[(drawn = drawn * 48_271 % 2_147_483_647) % choices.length]
+  const pick = picker(seed)
   const wakingTime = pick([0, 100, 240, 260, 600])
 
   // When each press was made and when it got to the page, and when the device had sound.

@@ -1,5 +1,7 @@
 // Works the built site's controls with microphone.js listening, for the scripts beside this file.
+import assert from "node:assert/strict"
 import fs from "node:fs"
+import { clicking } from "./chromium.mjs"
 
 const microphone = fs.readFileSync(new URL("microphone.js", import.meta.url), "utf8")
 
@@ -27,9 +29,7 @@ export async function recordSounds(open, address, steps, saved = {}) {
     touch: () => tab.run(`for (const type of ["pointerdown", "pointerup"]) {
       shells.dispatchEvent(new PointerEvent(type, { pointerType: "touch", bubbles: true }))
     }`),
-    click: label => tab.run(`[...document.querySelectorAll("button")]
-      .find(button => (button.ariaLabel ?? button.innerText).includes(${JSON.stringify(label)}))
-      .click()`),
+    click: label => tab.run(clicking(label)),
     textOf: selector => tab.run(`[...document.querySelectorAll("${selector}")].map(it => it.textContent).join("|")`),
     filmPosition: () => tab.run("Math.round(microphone.filmPosition()) + 0"),
   })
@@ -38,3 +38,21 @@ export async function recordSounds(open, address, steps, saved = {}) {
   await tab.close()
   return sounds.map(sound => ({ ...sound, time: sound.time - start }))
 }
+
+// Takes each [time, step] when the film gets to its time, and checks that the film keeps rolling.
+// It's at `from` now. A time with no step is just waited for.
+export async function followFilm(page, from, steps, frameLength = 20) {
+  let now = from
+  for (const [time, step] of steps.toSorted(([a], [b]) => a - b)) {
+    // The microphone's clock moves 4 ms at a time, so a press may reach the page a little late.
+    const arrival = from + Math.ceil((time - from) / 4) * 4
+    await page.wait(arrival - now, frameLength)
+    now = arrival
+    assert.equal(await page.filmPosition(), now, "The film doesn't stop or jump.")
+    await page.setEventAge(arrival - time)
+    await step?.()
+  }
+}
+
+// The steps that press F at these times.
+export const pressesAt = (page, times) => times.map(time => [time, () => page.press("f")])
