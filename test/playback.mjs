@@ -1,88 +1,106 @@
 #!/usr/bin/env node
-// Checks the two ends of a take in the built site, which the page tests can't reach: that a tap is
-// timed by its event's stamp, and what playback hands to Chromium's own audio clock.
+// Checks the built site on Chromium's own clocks and events, which microphone.js and the page
+// tests replace: what playback hands to the audio clock, what it does when that clock stops or the
+// page freezes, and how a key's event is timed and handled.
 import assert from "node:assert/strict"
 import { withChromium } from "./chromium.mjs"
 import { linkTo, longestTake } from "./fixtures.mjs"
 
 const taps = [1203, 1237, 1237, 9001, 31700]
 
-await withChromium(async open => {
-  const { send, until } = await open(`/?scene=stranger&taps=${taps.join("-")}`)
-  await until(`!!document.querySelector(".transport button")`)
-  await until(`{
-    window.clops = []
+// Plays the take, and gives each clop's time after the first, and its peak. None of them sounds.
+// `onCue` is JavaScript to run as each is handed over.
+async function cuesOf(tab, onCue = "") {
+  await tab.until("!!window.play")
+  await tab.run(`{
+    window.cued = []
     AudioBufferSourceNode.prototype.start = function (when) {
-      clops.push({ when, peak: Math.max(...this.buffer.getChannelData(0)) })
+      ${onCue}
+      cued.push({ when, buffer: this.buffer })
     }
-    document.querySelector(".transport button").click()
-    true
+    play.click()
   }`)
+  return tab.until(`cued.length > 0 && cued.map(({ when, buffer }) => ({
+    delay: Math.round((when - cued[0].when) * 1000),
+    peak: Math.max(...buffer.getChannelData(0)),
+  }))`)
+}
 
-  const clops = await until("clops.length > 0 && clops")
-  const times = clops.map(clop => taps[0] + Math.round((clop.when - clops[0].when) * 1000))
-  assert.deepEqual(times, taps)
-  assert(clops.every(clop => clop.peak > 0.3), "A clop is silent.")
+async function eachTapIsCuedAtItsTimeInItsVoice(open) {
+  const tab = await open(linkTo(taps))
+  const cues = await cuesOf(tab)
+  assert.deepEqual(cues.map(cue => taps[0] + cue.delay), taps)
+  assert(cues.every(cue => cue.peak > 0.3), "A clop is silent.")
 
   // Each voice has a peak of its own.
-  const peaks = clops.map(clop => clop.peak)
+  const peaks = cues.map(cue => cue.peak)
   assert.deepEqual(peaks.map(peak => peaks.indexOf(peak)), [0, 1, 2, 3, 0], "Four voices take turns.")
+  await tab.close()
+}
 
-  // These two presses arrive together, but were made 250 ms apart. That's 50 units of the strip.
-  await until(`document.querySelector("[aria-label=Rehearse]").click(), true`)
+// These two presses arrive together, but were made 250 ms apart. That's 50 units of the strip.
+async function aTapIsTimedByItsStamp(open) {
+  const tab = await open(linkTo(taps))
+
+  // This opens the sound first, so that the presses aren't kept waiting for that.
+  await cuesOf(tab)
+  await tab.click("Rehearse")
 
   // Chromium won't stamp an event with a time from before the page was opened.
-  await until("performance.now() > 500")
+  await tab.until("performance.now() > 500")
   const now = Date.now() / 1000
   for (const timestamp of [now - 0.25, now]) {
-    await send("Input.dispatchKeyEvent", { type: "keyDown", key: "f", timestamp })
+    await tab.send("Input.dispatchKeyEvent", { type: "keyDown", key: "f", timestamp })
   }
-  const [first, second] = await until(`{
+  const [first, second] = await tab.until(`{
     const boxes = [...document.querySelectorAll(".tap, .stray")].map(mark => mark.getBBox())
     boxes.length == 2 && boxes.map(box => box.x + box.width / 2)
   }`)
   assert.equal(Math.round(second - first), 50)
+  await tab.close()
+}
 
-  // Otherwise a browser that searches as you type would take the rest of the clops.
-  await until(`!shells.dispatchEvent(new KeyboardEvent("keydown", { key: "f", bubbles: true, cancelable: true }))`)
+// Otherwise a browser that searches as you type would take the rest of the clops.
+async function aClopKeepsItsKeyFromTheBrowser(open) {
+  const tab = await open("/")
+  await tab.until(`!shells.dispatchEvent(new KeyboardEvent("keydown", { key: "f", bubbles: true, cancelable: true }))`)
+  await tab.close()
+}
 
-  // A screening pauses when Chromium's own audio clock is suspended, and Play wakes that again.
-  const called = await open(`/?scene=stranger&taps=${taps.join("-")}`, `
+async function aSuspendedClockPausesAScreeningUntilPlay(open) {
+  const tab = await open(linkTo(taps), `
     window.AudioContext = class extends AudioContext { constructor(options) { window.audio = super(options) } }`)
-  const button = `document.querySelector(".transport button")`
-  await called.until(`${button}.click(), true`)
-  await called.until(`document.querySelector(".transport input").value > 0`)
-  await called.run("audio.suspend()")
-  await called.until(`${button}.textContent == "Play"`)
-  await called.run(`${button}.click()`)
-  await called.until(`audio.state == "running"`)
-  await called.close()
+  await tab.click("Play")
+  await tab.until(`document.querySelector(".transport input").value > 0`)
+  await tab.run("audio.suspend()")
+  await tab.until(`play.textContent == "Play"`)
+  await tab.click("Play")
+  await tab.until(`audio.state == "running"`)
+  await tab.close()
+}
 
-  // The page freezes for half a second as it hands over the first clop, while the audio clock runs on.
-  const frozen = await open("/?scene=stranger&taps=0-100-20000")
-  await frozen.until(`!!${button}`)
-  await frozen.run(`{
-    window.cued = []
-    AudioBufferSourceNode.prototype.start = function (when) {
-      const end = performance.now() + 10_000
-      while (cued.length == 0 && this.context.currentTime < when + 0.5 && performance.now() < end);
-      cued.push(when)
-    }
-    ${button}.click()
-  }`)
-  const timely = await frozen.until("cued.length > 0 && cued")
-  assert.deepEqual(timely.map(when => Math.round((when - timely[0]) * 1000)), [0, 20_000], "An overdue clop is skipped.")
-  await frozen.close()
+// The page freezes for half a second as it hands over the first clop, while the audio clock runs on.
+async function anOverdueClopIsSkipped(open) {
+  const tab = await open(linkTo([0, 100, 20_000]))
+  const cues = await cuesOf(tab, `
+    const end = performance.now() + 10_000
+    while (cued.length == 0 && this.context.currentTime < when + 0.5 && performance.now() < end);`)
+  assert.deepEqual(cues.map(cue => cue.delay), [0, 20_000])
+  await tab.close()
+}
 
-  // The longest take that a link can hold is reviewed, and every tap in it is cued.
-  const longest = await open(linkTo(longestTake, "gulch"))
-  const totals = await longest.until(`document.querySelector("#totals")?.textContent`)
-  assert.match(totals, /^88 of 88 footfalls, 3,912 stray clops/)
-  await longest.run(`{
-    window.cued = []
-    AudioBufferSourceNode.prototype.start = when => cued.push(when)
-    document.querySelector(".transport button").click()
-  }`)
-  const cued = await longest.until("cued.length > 0 && cued")
-  assert.deepEqual(cued.map(when => Math.round((when - cued[0]) * 1000)), longestTake)
+async function theLongestLinkIsReviewedAndCued(open) {
+  const tab = await open(linkTo(longestTake, "gulch"))
+  assert.match(await tab.until("window.totals?.textContent"), /^88 of 88 footfalls, 3,912 stray clops/)
+  assert.deepEqual((await cuesOf(tab)).map(cue => cue.delay), longestTake)
+  await tab.close()
+}
+
+await withChromium(async open => {
+  await eachTapIsCuedAtItsTimeInItsVoice(open)
+  await aTapIsTimedByItsStamp(open)
+  await aClopKeepsItsKeyFromTheBrowser(open)
+  await aSuspendedClockPausesAScreeningUntilPlay(open)
+  await anOverdueClopIsSkipped(open)
+  await theLongestLinkIsReviewedAndCued(open)
 })

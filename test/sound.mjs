@@ -2,22 +2,24 @@
 // Listens to the built site: what reaches the loudspeaker, and where the film is as it does.
 import assert from "node:assert/strict"
 import { withChromium } from "./chromium.mjs"
+import { linkTo } from "./fixtures.mjs"
 import { recordSounds } from "./recording.mjs"
 
-const take = "/?scene=stranger&taps=203-537-1001-1650-2222"
+const taps = [203, 537, 1001, 1650, 2222]
+const take = linkTo(taps)
 
-await withChromium(async open => {
-  // Each sound has to be a single whole clop, since two that overlap would be longer or louder.
-  async function listen(address, steps) {
-    const sounds = await recordSounds(open, address, steps)
-    for (const { length, peak } of sounds) {
-      assert(length == 160 && 0.4 < peak && peak < 0.8, `This isn't one clop: ${length} ms, peak ${peak}.`)
-    }
-
-    return { times: sounds.map(({ time }) => time), film: sounds.map(({ film }) => film) }
+// Each sound has to be a single whole clop, since two that overlap would be longer or louder.
+async function listen(open, address, steps) {
+  const sounds = await recordSounds(open, address, steps)
+  for (const { length, peak } of sounds) {
+    assert(length == 160 && 0.4 < peak && peak < 0.8, `This isn't one clop: ${length} ms, peak ${peak}.`)
   }
 
-  const pressed = await listen("/", async ({ press, touch, wait }) => {
+  return { times: sounds.map(({ time }) => time), film: sounds.map(({ film }) => film) }
+}
+
+async function eachPressIsOneClop(open) {
+  const heard = await listen(open, "/", async ({ press, touch, wait }) => {
     // The last two are where F and J would be on a Russian keyboard.
     for (const key of [["f"], ["j"], [" "], ["Enter"], ["а", "KeyF"], ["о", "KeyJ"]]) {
       await press(...key)
@@ -26,16 +28,20 @@ await withChromium(async open => {
     await touch()
     await wait(300)
   })
-  assert.deepEqual(pressed.times, [0, 300, 600, 900, 1200, 1500, 1800], "Each press is one clop, at once.")
+  assert.deepEqual(heard.times, [0, 300, 600, 900, 1200, 1500, 1800], "Each press is one clop, at once.")
+}
 
-  const played = await listen(take, async ({ click, wait }) => {
+async function eachClopSoundsOnItsFrame(open) {
+  const heard = await listen(open, take, async ({ click, wait }) => {
     await click("Play")
     await wait(3000)
   })
-  assert.deepEqual(played.film, [203, 537, 1001, 1650, 2222], "Each clop sounds on its own frame.")
-  assert.deepEqual(played.times, [263, 597, 1061, 1710, 2282], "Playback starts 60 ms after Play.")
+  assert.deepEqual(heard.film, taps, "Each clop sounds on its own frame.")
+  assert.deepEqual(heard.times, [263, 597, 1061, 1710, 2282], "Playback starts 60 ms after Play.")
+}
 
-  const paused = await listen(take, async ({ click, wait }) => {
+async function aPauseIsSilent(open) {
+  const heard = await listen(open, take, async ({ click, wait }) => {
     await click("Play")
     await wait(860)
     await click("Pause")
@@ -43,18 +49,22 @@ await withChromium(async open => {
     await click("Play")
     await wait(2000)
   })
-  assert.deepEqual(paused.film, [203, 537, 1001, 1650, 2222], "A pause drops and repeats no clop.")
-  assert.deepEqual(paused.times, [263, 597, 2121, 2770, 3342], "A pause is silent.")
+  assert.deepEqual(heard.film, taps, "A pause drops and repeats no clop.")
+  assert.deepEqual(heard.times, [263, 597, 2121, 2770, 3342], "A pause is silent.")
+}
 
-  const restarted = await listen(take, async ({ click, wait }) => {
+async function aNoteReplacesWhatIsPlaying(open) {
+  const heard = await listen(open, take, async ({ click, wait }) => {
     await click("Play")
     await wait(860)
     await click("0:01 · Walk")
     await wait(3000)
   })
-  assert.deepEqual(restarted.film, [203, 537, 203, 537, 1001, 1650, 2222], "A note replaces what's playing.")
+  assert.deepEqual(heard.film, [203, 537, 203, 537, 1001, 1650, 2222], "A note replaces what's playing.")
+}
 
-  const left = await listen(take, async ({ click, press, wait }) => {
+async function leavingSilencesTheTrack(open) {
+  const heard = await listen(open, take, async ({ click, press, wait }) => {
     await click("Play")
     await wait(860)
     await click("Rehearse")
@@ -62,33 +72,41 @@ await withChromium(async open => {
     await press("f")
     await wait(300)
   })
-  assert.deepEqual(left.times, [263, 597, 2860], "Leaving silences the track, but not the shells.")
+  assert.deepEqual(heard.times, [263, 597, 2860], "Leaving silences the track, but not the shells.")
+}
 
-  const drowsy = await listen(take, async ({ click, setWakingTime, wait }) => {
+async function theFilmWaitsForTheSound(open) {
+  const heard = await listen(open, take, async ({ click, setWakingTime, wait }) => {
     await setWakingTime(500)
     await click("Play")
     await wait(3500)
   })
-  assert.deepEqual(drowsy.film, [203, 537, 1001, 1650, 2222], "The film waits for the sound to wake.")
+  assert.deepEqual(heard.film, taps, "The film waits for the sound to wake.")
+}
 
-  // The film gives up waiting after a second, so it's 700 ms in when the sound wakes.
-  const overslept = await listen(take, async ({ click, setWakingTime, wait }) => {
+// The film gives up waiting after a second, so it's 700 ms in when the sound wakes.
+async function soundThatWakesLateJoinsInStep(open) {
+  const heard = await listen(open, take, async ({ click, setWakingTime, wait }) => {
     await setWakingTime(1700)
     await click("Play")
     await wait(5000)
   })
-  assert.deepEqual(overslept.film, [1001, 1650, 2222], "Sound that wakes late joins the film in step.")
+  assert.deepEqual(heard.film, [1001, 1650, 2222], "Sound that wakes late joins the film in step.")
+}
 
-  const labored = await listen(take, async ({ click, setCueingTime, wait }) => {
+async function slowCueingDoesNotHoldTheFilm(open) {
+  const heard = await listen(open, take, async ({ click, setCueingTime, wait }) => {
     await setCueingTime(8)
     await click("Play")
     await wait(3000)
   })
-  assert.deepEqual(labored.film, [203, 537, 1001, 1650, 2222], "Slow cueing doesn't hold the film back.")
+  assert.deepEqual(heard.film, taps, "Slow cueing doesn't hold the film back.")
+}
 
-  // The first clop is in the countdown, and the scene is 31,760 ms long. It runs at just four
-  // frames a second, which mustn't move a clop. Two of the presses reach the page late.
-  const recorded = await listen("/", async ({ click, press, setEventAge, touch, wait, waitWithoutFrames }) => {
+// The first clop is in the countdown, and the scene is 31,760 ms long. It runs at just four
+// frames a second, which mustn't move a clop. Two of the presses reach the page late.
+async function aTakeIsHeardAgainAsItWasMade(open) {
+  const heard = await listen(open, "/", async ({ click, press, setEventAge, touch, wait, waitWithoutFrames }) => {
     await click("Record The Stranger")
     const f = () => press("f")
     for (const [gap, age, strike] of [[2000, 0, f], [2200, 0, f], [15_000, 30.4, f], [15_000, 30.6, touch]]) {
@@ -105,6 +123,18 @@ await withChromium(async open => {
     // The screening begins once the shells have been still for two seconds.
     await wait(35_000, 252)
   })
-  assert.deepEqual(recorded.times.slice(0, 5), [2000, 4200, 19_200, 34_200, 34_764], "Each press is heard.")
-  assert.deepEqual(recorded.film.slice(5), [1200, 16_170, 31_169], "It's heard again as it was made.")
+  assert.deepEqual(heard.times.slice(0, 5), [2000, 4200, 19_200, 34_200, 34_764], "Each press is heard.")
+  assert.deepEqual(heard.film.slice(5), [1200, 16_170, 31_169], "It's heard again as it was made.")
+}
+
+await withChromium(async open => {
+  await eachPressIsOneClop(open)
+  await eachClopSoundsOnItsFrame(open)
+  await aPauseIsSilent(open)
+  await aNoteReplacesWhatIsPlaying(open)
+  await leavingSilencesTheTrack(open)
+  await theFilmWaitsForTheSound(open)
+  await soundThatWakesLateJoinsInStep(open)
+  await slowCueingDoesNotHoldTheFilm(open)
+  await aTakeIsHeardAgainAsItWasMade(open)
 })
